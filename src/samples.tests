@@ -1,0 +1,26 @@
+// Short ways to write records in tests.
+import ./book { Ball, Book, Id, Record }
+import ./cricket { Delivery }
+
+pub fn a(number: Int) -> Id { Id { scorer: :a, number } }
+pub fn b(number: Int) -> Id { Id { scorer: :b, number } }
+
+pub fn delivery(word: Str) -> Delivery { cricket.parse_delivery(word) else panic("bad notation") }
+
+pub fn entered(id: Id, ball: Ball, word: Str) -> Record {
+  Record { id, ball, action: :enter(delivery(word)) }
+}
+
+pub fn undid(id: Id, ball: Ball, target: Id) -> Record {
+  Record { id, ball, action: :undo(target) }
+}
+
+pub fn replaced(id: Id, ball: Ball, target: Id, word: Str) -> Record {
+  Record { id, ball, action: :replace(target, delivery(word)) }
+}
+
+pub fn book_of(records: [Record]) -> Book {
+  var all = Book.new()
+  for record in records { all.add(record) }
+  all
+}
