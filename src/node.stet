@@ -20,9 +20,13 @@ fn Numbers.raise_to(edit self, id: Id) {
   }
 }
 
-pub type Message = records(List<Record>)
+pub type Message =
+  | records(List<Record>)
+  | summary(Numbers)  // "I hold every record up to these. Send me whatever you have beyond them."
 
-pub type Send = to_all(Message)
+pub type Send = to_all(Message) | reply(Message)
+
+pub const ticks_between_summaries = 5
 
 // The host has to finish saving before it sends. Otherwise a scorer's device could crash, forget a
 // record that others hold, and give its identity to another.
@@ -30,15 +34,33 @@ pub data Output { saves: List<Record> = [], send: Send? = none }
 
 pub type Refusal = not_a_scorer | not_held(Id) | nothing_to_undo(Id)
 
-pub type Node { pub readonly scorer: Scorer?, pub readonly book: Book, highest: Numbers }
+pub type Node {
+  pub readonly scorer: Scorer?,
+  pub readonly book: Book,
+  highest: Numbers,
+  unbroken: Numbers,  // How far each scorer's records run with none missing.
+  ticks_to_summary: Size,
+}
+  claim holds_up_to(@book, @unbroken)
   claim every id, _ in @book.records { id.number <= @highest.get(id.scorer) }
+
+pub spec fn holds_up_to(book: Book, numbers: Numbers) -> Bool {
+  every id: Id { id.number > numbers.get(id.scorer) or book.records.has(id) }
+}
 
 // Starts a node from the records on its disk, which are all that a crash leaves it.
 pub fn Node.start(scorer: Scorer?, saved: [Record]) -> Node {
   claim every record in saved { result.book.records.has(record.id) }
   claim every _, record in result.book.records { saved.has(record) }
 
-  var node = Node { scorer, book: Book.new(), highest: Numbers {} }
+  var node = Node {
+    scorer,
+    book: Book.new(),
+    highest: Numbers {},
+    unbroken: Numbers {},
+    ticks_to_summary: 0,
+  }
+
   for record in saved { _ = node.keep(record) }
   node
 }
@@ -53,7 +75,15 @@ fn Node.keep(edit self, record: Record) -> Bool {
   }
 
   @highest.raise_to(record.id)
-  @book.add(record)
+  is_new = @book.add(record)
+
+  // The record may have filled a gap.
+  scorer = record.id.scorer
+  loop {
+    next = Id { scorer, number: @unbroken.get(scorer) + 1 }
+    if not @book.records.has(next) { return is_new }
+    @unbroken.raise_to(next)
+  }
 }
 
 // No record was dropped or changed, and the ones that were gained are just those to be saved.
@@ -125,15 +155,65 @@ pub fn Node.undo(edit self, target: Id, replacement: Delivery?) -> Output {
   )
 }
 
+// Nobody acknowledges or resends. Instead each node asks for what it lacks, as soon as it starts
+// and regularly after that, which repairs a lost message, a disconnection and a crash in the same
+// way.
+pub fn Node.tick(edit self) -> Output {
+  claim identical(@book, old @book) and result.saves.is_empty()
+  claim if result.send is some(:to_all(:summary(numbers))) { holds_up_to(@book, numbers) }
+
+  is_due = @ticks_to_summary == 0
+  @ticks_to_summary = if is_due { ticks_between_summaries - 1 } else { @ticks_to_summary - 1 }
+  if is_due { Output { send: :to_all(:summary(@unbroken)) } } else { Output {} }
+}
+
 pub fn Node.receive(edit self, message: Message) -> Output {
   claim grows_by(old @book, @book, result.saves)
   claim if message is :records(records) {
     every record in records { @book.records.has(record.id) }
   }
 
+  claim if message is :summary(theirs) {
+    result.saves.is_empty() and every record: Record {
+      replies_with(result, record) == is_beyond(@book, theirs, record)
+    }
+  }
+
   match message {
     :records(records) => Output { saves: @keep_all(records) }
+    :summary(theirs) => {
+      wanted = @beyond(theirs, :a) + @beyond(theirs, :b)
+      if wanted.is_empty() { Output {} } else { Output { send: :reply(:records(wanted)) } }
+    }
   }
+}
+
+pub spec fn replies_with(output: Output, record: Record) -> Bool {
+  output.send is some(:reply(:records(records))) and records.has(record)
+}
+
+pub spec fn is_beyond(book: Book, numbers: Numbers, record: Record) -> Bool {
+  book.records.get(record.id) == record and record.id.number > numbers.get(record.id.scorer)
+}
+
+fn Node.beyond(self, theirs: Numbers, scorer: Scorer) -> List<Record> {
+  claim every record: Record {
+    result.has(record) == (record.id.scorer == scorer and is_beyond(@book, theirs, record))
+  }
+
+  var found = List<Record>()
+  for before in theirs.get(scorer)..@highest.get(scorer) {
+    invariant every record: Record {
+      found.has(record)
+        == (record.id.scorer == scorer
+          and is_beyond(@book, theirs, record)
+          and record.id.number <= before)
+    }
+
+    if @book.records.get(Id { scorer, number: before + 1 }) is some(record) { found.push(record) }
+  }
+
+  found
 }
 
 // Returns the records that are new to this node.
@@ -150,4 +230,19 @@ fn Node.keep_all(edit self, records: [Record]) -> List<Record> {
   }
 
   gained
+}
+
+// One summary and its reply are enough to catch up: whatever the helper holds, the asker then
+// holds. The summary may be an old one, since a book never loses what it has reported.
+pub fn one_exchange_catches_up(
+  take asker: Node,
+  take helper: Node,
+  summary: Numbers,
+) -> ProofOnly<Bool> {
+  proved require holds_up_to(asker.book, summary)
+
+  claim result
+
+  if helper.receive(:summary(summary)).send is some(:reply(reply)) { _ = asker.receive(reply) }
+  proof_only(every id, _ in helper.book.records { asker.book.records.has(id) })
 }

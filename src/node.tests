@@ -37,3 +37,24 @@ test "a restarted node goes on from its last identity" {
   var node = Node.start(:a, [entered(a(1), 1, "4"), entered(b(5), 5, "1"), undid(a(2), 1, a(1))])
   expect node.record(1, delivery("6")).saves == [entered(a(3), 1, "6")]
 }
+
+test "a node asks for what it lacks when it starts, and at every fifth tick" {
+  var node = Node.start(none, [entered(a(1), 1, "4"), entered(a(3), 3, "1"), entered(b(2), 2, "0")])
+  for tick in 0..11 {
+    asking = Output { send: :to_all(:summary(Numbers { a: 1, b: 0 })) }
+    expect node.tick() == if tick is 0 | 5 | 10 { asking } else { Output {} }
+  }
+}
+
+test "a summary reaches past a gap once that's filled" {
+  var node = Node.start(none, [entered(a(3), 3, "1"), entered(a(2), 2, "0")])
+  _ = node.receive(:records([entered(a(1), 1, "4")]))
+  expect node.tick().send == :to_all(:summary(Numbers { a: 3 }))
+}
+
+test "any node answers a summary with all that it holds beyond it" {
+  var node = Node.start(none, [entered(a(1), 1, "4"), entered(a(3), 3, "1"), entered(b(1), 1, "4")])
+  expect node.receive(:summary(Numbers { a: 1 }))
+    == Output { send: :reply(:records([entered(a(3), 3, "1"), entered(b(1), 1, "4")])) }
+  expect node.receive(:summary(Numbers { a: 9, b: 1 })) == Output {}
+}
