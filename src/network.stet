@@ -1,0 +1,59 @@
+// A simulated network that loses, delays and repeats messages. A seed decides all that it does.
+import random
+import ./node { Message }
+
+// Nodes are named by letter, and 0 is A.
+pub type Address = Int where 0 <= it < 26
+
+pub fn name_of(address: Address) -> Char { Char(u8('A' + address)) }
+
+pub fn parse_address(name: Str) -> Address? {
+  [letter] = name.bytes else return none
+  Address.of(Int(letter) - 'A')
+}
+
+pub type Percent = Int where 0 <= it <= 100
+pub type LossPercent = Int where 0 <= it <= 99  // If everything were lost, nodes could never agree.
+pub type Delay = Int where 1 <= it <= 1000
+
+pub data Conditions { loss: LossPercent = 0, repeat: Percent = 0, max_delay: Delay = 1 }
+
+pub fn happens(edit rng: random.Rng, chance: Percent) -> Bool { rng.below(100) < chance }
+
+pub data Packet { from: Address, to: Address, message: Message }
+
+pub table Fate | copies: Int {
+  lost         | 0
+  sent         | 1
+  repeated     | 2
+}
+
+pub type Network {
+  conditions: Conditions,
+  rng: random.Rng,
+  pub readonly now: Int,
+  arrivals: Map<Int, List<Packet>>,  // By tick.
+}
+
+pub fn Network.new(conditions: Conditions, take rng: random.Rng) -> Network {
+  Network { conditions, rng, now: 0, arrivals: Map() }
+}
+
+// Each copy has a delay of its own, so messages overtake each other.
+pub fn Network.send(edit self, packet: Packet) -> Fate {
+  if happens(edit @rng, @conditions.loss) { return :lost }
+
+  fate: Fate = if happens(edit @rng, @conditions.repeat) { :repeated } else { :sent }
+  for _ in 0..fate.copies {
+    arrival = @now + @rng.between(1, @conditions.max_delay)
+    @arrivals.get_or_insert(arrival, []).push(packet)
+  }
+
+  fate
+}
+
+// Moves on by one tick, and returns the packets that arrive then.
+pub fn Network.tick(edit self) -> List<Packet> {
+  @now += 1
+  @arrivals.swap_remove(@now) else []
+}
