@@ -1,0 +1,165 @@
+// A simulated cricket ground: it hosts the nodes, gives each a disk, and joins them by the network.
+// A and B are the scorers' devices, and the rest are scoreboards.
+import random
+import ./book { Ball, Book, Id, Record, Scorer }
+import ./cricket { Delivery }
+import ./network { Address, Conditions, Network, Packet }
+import ./node { Message, Node, Output }
+
+pub type NodeCount = Int where 2 <= it <= 26
+
+pub data Setup { seed: u64 = 1, nodes: NodeCount = 3, conditions: Conditions = Conditions {} }
+
+type Device {
+  node: Node?,  // Its memory, which is none after a crash.
+  disk: List<Record> = [],
+  is_connected: Bool = true,
+  is_about_to_crash: Bool = false,
+}
+
+pub data Counts { messages: Int = 0, lost: Int = 0, repeated: Int = 0, crashes: Int = 0 }
+
+pub type Down { pub readonly address: Address }
+
+pub type Ground {
+  devices: List<Device>,
+  network: Network,
+  rng: random.Rng,
+  pub readonly counts: Counts,
+}
+
+pub fn scorer_at(address: Address) -> Scorer? { Scorer.all.get(address) }
+
+pub fn Ground.new(setup: Setup) -> Ground {
+  Ground {
+    devices: List.filled_by(setup.nodes, at => Device { node: Node.start(scorer_at(at), []) }),
+    network: Network.new(setup.conditions, random.stream(setup.seed, 0)),
+    rng: random.stream(setup.seed, 1),
+    counts: Counts {},
+  }
+}
+
+pub fn Ground.node_count(self) -> Int { @devices.size }
+pub fn Ground.now(self) -> Int { @network.now }
+pub fn Ground.is_up(self, address: Address) -> Bool { @devices[address].node is not none }
+pub fn Ground.is_connected(self, address: Address) -> Bool { @devices[address].is_connected }
+
+pub fn Ground.book(self, address: Address) -> read Book {
+  some(running) = @devices[address].node else fail Down { address }
+  running.book
+}
+
+// Returns the new record's identity, once that's on the disk. If the device crashes first, this
+// fails with Down, and the record may or may not have been saved.
+pub fn Ground.record(edit self, address: Address, ball: Ball, delivery: Delivery) -> Id {
+  edit running = @devices[address].node else fail Down { address }
+  @accept(address, running.record(ball, delivery))
+}
+
+// Returns and fails as `record` does.
+pub fn Ground.undo(edit self, address: Address, target: Id, replacement: Delivery?) -> Id {
+  edit running = @devices[address].node else fail Down { address }
+  @accept(address, running.undo(target, replacement))
+}
+
+fn Ground.accept(edit self, address: Address, output: Output) -> Id {
+  @carry_out(address, output, sender: none)
+  if not @is_up(address) { fail Down { address } }
+  output.saves[0].id
+}
+
+pub fn Ground.set_connected(edit self, address: Address, is_connected: Bool) {
+  @devices[address].is_connected = is_connected
+}
+
+pub fn Ground.crash(edit self, address: Address) {
+  if not @is_up(address) { return }
+  @devices[address].node = none
+  @devices[address].is_about_to_crash = false
+  @counts.crashes += 1
+}
+
+// The node will crash partway through the next step in which it saves something.
+pub fn Ground.crash_during_save(edit self, address: Address) {
+  @devices[address].is_about_to_crash = true
+}
+
+// A node that's running is stopped first.
+pub fn Ground.restart(edit self, address: Address) {
+  edit device = @devices[address]
+  device.node = Node.start(scorer_at(address), device.disk)
+  device.is_about_to_crash = false
+}
+
+pub fn Ground.tick(edit self) {
+  for packet in @network.tick() { @deliver(packet) }
+  for address in 0..@devices.size {
+    edit running = @devices[address].node else continue
+    @carry_out(address, running.tick(), sender: none)
+  }
+}
+
+// Runs until the nodes that are up and connected hold the same records. The faults go on meanwhile.
+pub fn Ground.settle(edit self) {
+  while not @is_settled() { @tick() }
+}
+
+fn Ground.is_settled(self) -> Bool {
+  var first: read Book? = none
+  for device in @devices {
+    some(running) = device.node else continue
+    if not device.is_connected { continue }
+    if first is some(book) {
+      if book.records != running.book.records { return false }
+    } else {
+      first = running.book
+    }
+  }
+
+  true
+}
+
+fn Ground.deliver(edit self, packet: Packet) {
+  if not @is_connected(packet.to) { return }
+  edit running = @devices[packet.to].node else return
+  @carry_out(packet.to, running.receive(packet.message), sender: packet.from)
+}
+
+// Saves, and then sends. A crash can come before or after any one of those operations.
+fn Ground.carry_out(edit self, address: Address, output: Output, sender: Address?) {
+  packets = @packets_for(address, output, sender)
+  operations = output.saves.size + packets.size
+  is_crashing = @devices[address].is_about_to_crash and not output.saves.is_empty()
+  finished = if is_crashing { @rng.between(0, operations) } else { operations }
+
+  saved = output.saves.first_items(finished)
+  @devices[address].disk.extend(saved)
+  for packet in packets.first_items(finished - saved.size) { @send(packet) }
+  if is_crashing { @crash(address) }
+}
+
+fn Ground.packets_for(self, from: Address, output: Output, sender: Address?) -> List<Packet> {
+  var packets = List<Packet>()
+  match output.send {
+    none => {}
+    some(:reply(message)) => {
+      packets.push(Packet { from, to: sender else panic("a reply to nobody"), message })
+    }
+    some(:to_all(message)) => for to in 0..@devices.size {
+      if to != from { packets.push(Packet { from, to, message }) }
+    }
+  }
+
+  packets
+}
+
+fn Ground.send(edit self, packet: Packet) {
+  if not @is_connected(packet.from) or not @is_connected(packet.to) { return }
+
+  @counts.messages += 1
+  match @network.send(packet) {
+    :lost => @counts.lost += 1
+    :repeated => @counts.repeated += 1
+    :sent => {}
+  }
+}

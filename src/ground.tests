@@ -1,0 +1,131 @@
+import ./samples { a, b, delivery }
+import ./scorecard { Scorecard }
+
+fn Ground.ids(self, address: Address) -> List<Text> {
+  @book(address).records.keys().map(id => "{id}").sorted()
+}
+
+test "a record reaches every node at the next tick" {
+  var ground = Ground.new(Setup {})
+  expect ground.record(0, 1, delivery("4")) == a(1)
+  expect ground.ids(2).is_empty()
+  ground.tick()
+  expect ground.ids(each(0, 1, 2)) == ["A1"]
+}
+
+test "a scoreboard passes records between scorers who are never connected together" {
+  var ground = Ground.new(Setup {})
+  ground.set_connected(1, false)
+  expect ground.record(0, 1, delivery("4")) == a(1)
+  expect ground.record(1, 1, delivery("4")) == b(1)
+  ground.settle()
+  expect ground.ids(1) == ["B1"] and ground.ids(2) == ["A1"]
+
+  ground.set_connected(0, false)
+  ground.set_connected(1, true)
+  ground.settle()
+  expect ground.ids(0) == ["A1"] and ground.ids(1) == ["A1", "B1"]
+}
+
+test "a restarted node has what it saved, and catches up on the rest" {
+  var ground = Ground.new(Setup {})
+  _ = ground.record(0, 1, delivery("4"))
+  ground.settle()
+  ground.crash(1)
+  expect ground.record(1, 2, delivery("1")) fails Down { .. }
+  _ = ground.record(0, 2, delivery("1"))
+  ground.settle()
+
+  ground.restart(1)
+  expect ground.ids(1) == ["A1"]
+  ground.settle()
+  expect ground.ids(1) == ["A1", "A2"]
+}
+
+test "a crash during a save can come before it or before any send, and never after a send alone" {
+  var outcomes = Set<(Int, Int, Int)>()
+  for seed in 0..40 {
+    var ground = Ground.new(Setup { seed: u64(seed) })
+    ground.crash_during_save(0)
+    expect ground.record(0, 1, delivery("4")) fails Down { .. }
+    ground.tick()
+    ground.restart(0)
+    outcomes.add((ground.ids(0).size, ground.ids(1).size, ground.ids(2).size))
+  }
+
+  expect outcomes.keys().sorted() == [(0, 0, 0), (1, 0, 0), (1, 1, 0), (1, 1, 1)]
+}
+
+type Anyone = Int where 0 <= it < 3
+type Writer = Int where 0 <= it < 2
+type Few = u32 where 1 <= it <= 3
+type Bad = Int where 0 <= it <= 70
+
+type Step =
+  | record(Writer, ball: Few, runs: Few)
+  | both_record(ball: Few, runs: Few)
+  | undo(Writer, Scorer, number: Few, runs: Few?)
+  | both_undo(Scorer, number: Few)
+  | connect(Anyone, Bool)
+  | crash(Anyone)
+  | crash_during_save(Anyone)
+  | restart(Anyone)
+  | wait(ticks: Few)
+
+// Takes a step, and returns the identities of the records that were accepted.
+fn Ground.take_step(edit self, step: Step) -> List<Id> {
+  match step {
+    :record(who, ball, runs) => return [@record(who, ball, Delivery { runs })] catch _ { [] }
+    :undo(who, scorer, number, runs) => {
+      replacement = runs.map(scored => Delivery { runs: scored })
+      return [@undo(who, Id { scorer, number }, replacement)] catch _ { [] }
+    }
+    :both_record(ball, runs) => {
+      return @take_step(:record(0, ball, runs)) + @take_step(:record(1, ball, runs))
+    }
+    :both_undo(scorer, number) => {
+      return @take_step(:undo(0, scorer, number, none)) + @take_step(:undo(1, scorer, number, none))
+    }
+    :connect(who, is_connected) => @set_connected(who, is_connected)
+    :crash(who) => @crash(who)
+    :crash_during_save(who) => @crash_during_save(who)
+    :restart(who) => @restart(who)
+    :wait(ticks) => for _ in 0..ticks { @tick() }
+  }
+
+  []
+}
+
+test "whatever fails, no accepted record is lost or changed, and all nodes end with one card" (
+  seed: u64,
+  loss: Bad,
+  repeat: Bad,
+  steps: List<Step>,
+) {
+  var ground = Ground.new(Setup { seed, conditions: Conditions { loss, repeat, max_delay: 6 } })
+  var accepted = List<Id>(), ever_seen = Map<Id, Record>()
+  for step in steps {
+    accepted += ground.take_step(step)
+    for device in ground.devices {
+      some(running) = device.node else continue
+      expect running.book.records == Map.of(device.disk, record => (record.id, record))
+      for id, record in running.book.records {
+        expect ever_seen.get_or_insert(id, record) == record
+      }
+    }
+  }
+
+  for address in 0..3 {
+    ground.restart(address)
+    ground.set_connected(address, true)
+  }
+
+  ground.settle()
+  expect Set.of(accepted).size == accepted.size
+  for address in 0..3 {
+    held = ground.book(address)
+    expect accepted.all(id => held.records.has(id))
+    expect ever_seen.all((id, record) => held.records.get(id) == record)
+    expect Scorecard.of(held) == Scorecard.of(ground.book(0))
+  }
+}
