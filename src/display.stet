@@ -1,0 +1,122 @@
+// What a node shows: its scorecard, and the log behind it.
+import unicode
+import ./book { Book, Record, Scorer }
+import ./cricket { balls_per_over }
+import ./scorecard { Line, Score, Scorecard }
+
+// As in "17/2 in 1.3 overs": 17 runs for 2 wickets, after one over and three legal balls.
+pub fn score_text(score: Score) -> Text {
+  overs = "{score.legal_balls / balls_per_over}.{score.legal_balls % balls_per_over}"
+  "{score.runs}/{score.wickets} in {overs} overs"
+}
+
+pub fn card_lines(card: Scorecard) -> List<Text> {
+  over_rows(card) + ["Total: {score_text(card.total)}"] + queries(card.lines)
+}
+
+fn over_rows(card: Scorecard) -> List<Text> {
+  if card.overs.is_empty() { return [] }
+
+  var rows: List<List<Text>> = [["Over", "Balls", "Runs", "Score", "Deliveries"]]
+  var runs = 0, wickets = 0
+  for at, over in card.overs {
+    score = scorecard.score_of(over.lines)
+    runs += score.runs
+    wickets += score.wickets
+    balls = Span { first: over.lines[0].ball(), last: over.lines[over.lines.size - 1].ball() }
+    marks = over.lines.map(mark).join(" ")
+    rows.push(["{at + 1}", "{balls}", "{score.runs}", "{runs}/{wickets}", marks])
+  }
+
+  unicode.format_table(rows, [:right, :left, :right, :right]).lines().map(row => "{row}")
+}
+
+fn mark(line: Line) -> Text {
+  if line.is_disputed() { "{line.counted().notation()}?" } else { line.counted().notation() }
+}
+
+// What the scorers should look into. A ball that one of them missed, or has struck out while the
+// other hasn't, is a disagreement too, though it may only be a record that's still on its way.
+fn queries(lines: [Line]) -> List<Text> {
+  var found = lines.filter(line => line.is_disputed()).map(dispute_text)
+  for scorer in Scorer.all {
+    alone = lines.filter(line => line.entries.all(entry => entry.id.scorer == scorer))
+    if not alone.is_empty() {
+      found.push("Only {scorer.letter} has {balls_text(spans_of(alone))}")
+    }
+  }
+
+  gaps = gaps_in(lines)
+  if not gaps.is_empty() { found.push("Nobody has {balls_text(gaps)}") }
+  found
+}
+
+fn dispute_text(line: Line) -> Text {
+  sides = line.entries.map(entry => "{entry.id} says {entry.delivery.notation()}").join(", ")
+  "Ball {line.ball()} is disputed: {sides} (counting {line.entries[0].id})"
+}
+
+// Some consecutive balls.
+data Span { first: Int, last: Int }
+
+Span is Shown {
+  fn text(self) -> Text {
+    if @first == @last { "{@first}" } else { "{@first}-{@last}" }
+  }
+}
+
+fn spans_of(lines: [Line]) -> List<Span> {
+  var spans = List<Span>()
+  for line in lines {
+    ball = Int(line.ball())
+    if edit spans.last() is some(span) and span.last == ball - 1 {
+      span.last = ball
+    } else {
+      spans.push(Span { first: ball, last: ball })
+    }
+  }
+
+  spans
+}
+
+fn gaps_in(lines: [Line]) -> List<Span> {
+  var gaps = List<Span>(), expected = 1
+  for span in spans_of(lines) {
+    if span.first > expected { gaps.push(Span { first: expected, last: span.first - 1 }) }
+    expected = span.last + 1
+  }
+
+  gaps
+}
+
+fn balls_text(spans: [Span]) -> Text {
+  noun = if spans is [only] and only.first == only.last { "ball" } else { "balls" }
+  numbers = spans.map(span => "{span}").join(", ")
+  "{noun} {numbers}"
+}
+
+pub fn record_text(record: Record) -> Text {
+  what = match record.action {
+    :enter(delivery) => delivery.notation()
+    :undo(target) => "undo {target}"
+    :replace(target, delivery) => "replace {target} with {delivery.notation()}"
+  }
+
+  "{record.id} ball {record.ball}: {what}"
+}
+
+// Lists every record, undone or not, by ball and then by identity.
+pub fn log_lines(log: Book) -> List<Text> {
+  undone = log.undone()
+  records =
+    log.records.values().sorted_by(record => (record.ball, Int(record.id.scorer), record.id.number))
+  records.map(record => {
+    var line = record_text(record)
+    if undone.has(record.id) { line.add(" (undone)") }
+    if record.target() is some(target) and not log.records.has(target) {
+      line.add(" ({target} hasn't arrived)")
+    }
+
+    line
+  })
+}
