@@ -1,0 +1,106 @@
+// Reads a script, which says line by line what happens at the ground.
+import ./book { Ball, Id, Scorer }
+import ./cricket { Delivery }
+import ./network { Address }
+
+pub type Command =
+  | record(Address, List<(Ball, Delivery)>)
+  | undo(Address, Id, replacement: Delivery?)
+  | connect(Address)
+  | disconnect(Address)
+  | crash(Address)
+  | restart(Address)
+  | show(Address)
+  | log(Address)
+  | wait(ticks: u32)
+  | settle
+
+pub data Step { line_number: Int, command: Command }
+
+pub data LineError { line_number: Int, message: Text }
+
+type Invalid { message: Text }
+
+pub fn parse(text: Str, node_count: Int) -> List<Step> {
+  var steps = List<Step>()
+  for at, line in text.lines() {
+    words = without_comment(line.words().list())
+    if words.is_empty() { continue }
+
+    line_number = at + 1
+    command = parse_command(words, node_count) catch e {
+      fail LineError { line_number, message: e.message }
+    }
+
+    steps.push(Step { line_number, command })
+  }
+
+  steps
+}
+
+fn without_comment(words: [Str]) -> [Str] {
+  words[..words.find_where(word => word.starts_with("#")) else words.size]
+}
+
+fn parse_command(words: [Str], node_count: Int) -> Command {
+  match words {
+    [who, "records", ball, _, ..] if ball.strip_suffix(":") is some(first) => {
+      :record(address_of(who, node_count), numbered_from(first, words[3..]))
+    }
+    [who, "undoes", target, word] if target.strip_suffix(":") is some(id) => {
+      :undo(address_of(who, node_count), id_of(id), delivery_of(word))
+    }
+    [who, "undoes", target] => :undo(address_of(who, node_count), id_of(target), none)
+    ["connect", who] => :connect(address_of(who, node_count))
+    ["disconnect", who] => :disconnect(address_of(who, node_count))
+    ["crash", who] => :crash(address_of(who, node_count))
+    ["restart", who] => :restart(address_of(who, node_count))
+    ["show", who] => :show(address_of(who, node_count))
+    ["log", who] => :log(address_of(who, node_count))
+    ["wait", ticks] => :wait(number_of(ticks) else fail expected("a number of ticks", ticks))
+    ["settle"] => :settle
+    [_, "records", ..] => fail expected("a line such as 'A records 1: 4 wd 0'", words.join(" "))
+    [_, "undoes", ..] =>
+      fail expected("a line such as 'B undoes A2' or 'B undoes A2: 6'", words.join(" "))
+    else => fail expected("a command", words.join(" "))
+  }
+}
+
+fn expected(what: Str, found: Str) -> Invalid {
+  Invalid { message: "expected {what}, but found '{found}'" }
+}
+
+fn number_of(word: Str) -> u32? { u32.of(try word.parse_digits(10)) }
+
+fn address_of(word: Str, node_count: Int) -> Address {
+  if network.parse_address(word) is some(address) and address < node_count { return address }
+  fail expected("a node from A to {network.name_of(node_count - 1)}", word)
+}
+
+fn id_of(word: Str) -> Id {
+  for scorer in Scorer.all {
+    digits = word.strip_prefix(scorer.letter) else continue
+    if number_of(digits) is some(number) and number >= 1 { return Id { scorer, number } }
+  }
+
+  fail expected("a record's identity, such as A2", word)
+}
+
+fn delivery_of(word: Str) -> Delivery {
+  cricket.parse_delivery(word)
+    else fail expected("a delivery, such as 4, wd, nb+2 or out:Root", word)
+}
+
+// Pairs each delivery with its ball, counting on from the first.
+fn numbered_from(first: Str, words: [Str]) -> List<(Ball, Delivery)> {
+  var balls = List<(Ball, Delivery)>()
+  wanted = "a ball from 1 to {u32.max_value()}"
+  start = number_of(first) else fail expected(wanted, first)
+  for at, word in words {
+    number = Int(start) + at
+    ball = Ball.of(number) else fail expected(wanted, "{number}")
+    balls.push((ball, delivery_of(word)))
+  }
+
+  balls
+}

@@ -1,0 +1,41 @@
+import ./samples { a, b, delivery }
+
+fn commands(text: Str) -> List<Command> { parse(text, 3).map(step => step.command) }
+
+fn complaint(text: Str) -> Text {
+  _ = parse(text, 3) catch e { return "{e.line_number}: {e.message}" }
+  "no complaint"
+}
+
+test "each command is read" {
+  expect commands("A records 7: 4 wd") == [:record(0, [(7, delivery("4")), (8, delivery("wd"))])]
+  expect commands("B undoes A2\nA undoes B10: nb")
+    == [:undo(1, a(2), none), :undo(0, b(10), delivery("nb"))]
+  expect commands("disconnect A\nconnect B\ncrash C\nrestart C")
+    == [:disconnect(0), :connect(1), :crash(2), :restart(2)]
+  expect commands("wait 12\nsettle\nshow B\nlog C") == [:wait(12), :settle, :show(1), :log(2)]
+}
+
+test "comments and blank lines are skipped, but counted" {
+  expect parse("# Morning\r\n\r\n  settle  # Lunch\r\n", 3)
+    == [Step { line_number: 3, command: :settle }]
+}
+
+test "a mistake is reported with its line" {
+  expect complaint("settle\nbowl") == "2: expected a command, but found 'bowl'"
+  expect complaint("show D") == "1: expected a node from A to C, but found 'D'"
+  expect complaint("wait -1") == "1: expected a number of ticks, but found '-1'"
+  expect complaint("A records 0: 4") == "1: expected a ball from 1 to 4294967295, but found '0'"
+  expect complaint("A records 4294967295: 4 4")
+    == "1: expected a ball from 1 to 4294967295, but found '4294967296'"
+  expect complaint("A records 1: six")
+    == "1: expected a delivery, such as 4, wd, nb+2 or out:Root, but found 'six'"
+  expect complaint("A records 1 4")
+    == "1: expected a line such as 'A records 1: 4 wd 0', but found 'A records 1 4'"
+  expect complaint("A undoes A1 4")
+    == "1: expected a line such as 'B undoes A2' or 'B undoes A2: 6', but found 'A undoes A1 4'"
+
+  id = each("A0", "C1", "A", "A1:", "1")
+  expect complaint("A undoes {id}")
+    == "1: expected a record's identity, such as A2, but found '{id}'"
+}
