@@ -1,0 +1,62 @@
+// Carries out a script at a ground, and prints what the scorers see.
+import ./book { Id }
+import ./display
+import ./ground { Down, Ground, Setup }
+import ./network { Address, name_of }
+import ./node { Refusal }
+import ./scorecard { Scorecard }
+import ./script { Command, LineError, Step }
+
+// Stops at the first step that a device refuses, since later ones may depend on it.
+pub fn run(steps: [Step], setup: Setup) {
+  var match_day = Ground.new(setup)
+  for step in steps {
+    perform(edit match_day, step.command) catch e {
+      message = match e {
+        Down(down) => "{name_of(down.address)} has crashed, and hasn't been restarted"
+        Refusal(refusal) => refusal_text(refusal)
+      }
+
+      fail LineError { line_number: step.line_number, message }
+    }
+  }
+}
+
+fn perform(edit at: Ground, command: Command) {
+  match command {
+    :record(who, balls) => for (ball, delivery) in balls {
+      id = at.record(who, ball, delivery)
+      print_record(at, who, id)
+    }
+    :undo(who, target, replacement) => {
+      id = at.undo(who, target, replacement)
+      print_record(at, who, id)
+    }
+    :connect(who) => at.set_connected(who, true)
+    :disconnect(who) => at.set_connected(who, false)
+    :crash(who) => at.crash(who)
+    :restart(who) => at.restart(who)
+    :show(who) =>
+      print_section("Card on {name_of(who)}", display.card_lines(Scorecard.of(at.book(who))))
+    :log(who) => print_section("Log on {name_of(who)}", display.log_lines(at.book(who)))
+    :wait(ticks) => for _ in 0..ticks { at.tick() }
+    :settle => at.settle()
+  }
+}
+
+fn print_record(at: Ground, who: Address, id: Id) {
+  Console.print(display.record_text(at.book(who).records[id]))
+}
+
+pub fn print_section(title: Str, lines: [Text]) {
+  Console.print("{title}:")
+  for line in lines { Console.print("  {line}") }
+}
+
+fn refusal_text(refusal: Refusal) -> Text {
+  match refusal {
+    :not_a_scorer => "only A and B can record or undo"
+    :not_held(id) => "{id} isn't on this device"
+    :nothing_to_undo(id) => "{id} is an undo, which is final, so record the ball again"
+  }
+}
