@@ -2,6 +2,7 @@
 import unicode
 import ./book { Book, Record, Scorer }
 import ./cricket { balls_per_over }
+import ./node { Message }
 import ./scorecard { Line, Score, Scorecard }
 
 // As in "17/2 in 1.3 overs": 17 runs for 2 wickets, after one over and three legal balls.
@@ -103,6 +104,13 @@ pub fn record_text(record: Record) -> Text {
   }
 
   "{record.id} ball {record.ball}: {what}"
+}
+
+pub fn message_text(message: Message) -> Text {
+  match message {
+    :records(records) => records.map(record => "{record.id}").join(" ")
+    :summary(numbers) => "summary A{numbers.a} B{numbers.b}"
+  }
 }
 
 // Lists every record, undone or not, by ball and then by identity.

@@ -3,12 +3,18 @@
 import random
 import ./book { Ball, Book, Id, Record, Scorer }
 import ./cricket { Delivery }
-import ./network { Address, Conditions, Network, Packet }
-import ./node { Message, Node, Output }
+import ./display
+import ./network { Address, Conditions, Network, Packet, name_of }
+import ./node { Node, Output }
 
 pub type NodeCount = Int where 2 <= it <= 26
 
-pub data Setup { seed: u64 = 1, nodes: NodeCount = 3, conditions: Conditions = Conditions {} }
+pub data Setup {
+  seed: u64 = 1,
+  nodes: NodeCount = 3,
+  conditions: Conditions = Conditions {},
+  is_traced: Bool = false,
+}
 
 type Device {
   node: Node?,  // Its memory, which is none after a crash.
@@ -25,6 +31,7 @@ pub type Ground {
   devices: List<Device>,
   network: Network,
   rng: random.Rng,
+  is_traced: Bool,
   pub readonly counts: Counts,
 }
 
@@ -35,6 +42,7 @@ pub fn Ground.new(setup: Setup) -> Ground {
     devices: List.filled_by(setup.nodes, at => Device { node: Node.start(scorer_at(at), []) }),
     network: Network.new(setup.conditions, random.stream(setup.seed, 0)),
     rng: random.stream(setup.seed, 1),
+    is_traced: setup.is_traced,
     counts: Counts {},
   }
 }
@@ -70,6 +78,7 @@ fn Ground.accept(edit self, address: Address, output: Output) -> Id {
 
 pub fn Ground.set_connected(edit self, address: Address, is_connected: Bool) {
   @devices[address].is_connected = is_connected
+  @trace(address, () => if is_connected { "connects" } else { "disconnects" })
 }
 
 pub fn Ground.crash(edit self, address: Address) {
@@ -77,6 +86,7 @@ pub fn Ground.crash(edit self, address: Address) {
   @devices[address].node = none
   @devices[address].is_about_to_crash = false
   @counts.crashes += 1
+  @trace(address, () => "crashes")
 }
 
 // The node will crash partway through the next step in which it saves something.
@@ -89,6 +99,10 @@ pub fn Ground.restart(edit self, address: Address) {
   edit device = @devices[address]
   device.node = Node.start(scorer_at(address), device.disk)
   device.is_about_to_crash = false
+  @trace(
+    address,
+    () => "restarts with {@devices[address].disk.size.with_noun("record", "records")}",
+  )
 }
 
 pub fn Ground.tick(edit self) {
@@ -122,7 +136,9 @@ fn Ground.is_settled(self) -> Bool {
 fn Ground.deliver(edit self, packet: Packet) {
   if not @is_connected(packet.to) { return }
   edit running = @devices[packet.to].node else return
-  @carry_out(packet.to, running.receive(packet.message), sender: packet.from)
+  output = running.receive(packet.message)
+  @trace(packet.to, () => "gets {display.message_text(packet.message)} from {name_of(packet.from)}")
+  @carry_out(packet.to, output, sender: packet.from)
 }
 
 // Saves, and then sends. A crash can come before or after any one of those operations.
@@ -134,6 +150,7 @@ fn Ground.carry_out(edit self, address: Address, output: Output, sender: Address
 
   saved = output.saves.first_items(finished)
   @devices[address].disk.extend(saved)
+  for record in saved { @trace(address, () => "saves {display.record_text(record)}") }
   for packet in packets.first_items(finished - saved.size) { @send(packet) }
   if is_crashing { @crash(address) }
 }
@@ -156,10 +173,21 @@ fn Ground.packets_for(self, from: Address, output: Output, sender: Address?) -> 
 fn Ground.send(edit self, packet: Packet) {
   if not @is_connected(packet.from) or not @is_connected(packet.to) { return }
 
+  fate = @network.send(packet)
   @counts.messages += 1
-  match @network.send(packet) {
+  match fate {
     :lost => @counts.lost += 1
     :repeated => @counts.repeated += 1
     :sent => {}
   }
+
+  @trace(packet.from, () => {
+    note = if fate is :sent { "" } else { " ({fate.name})" }
+    "sends {display.message_text(packet.message)} to {name_of(packet.to)}{note}"
+  })
+}
+
+// The event is a closure, so that an untraced run doesn't pay for its text.
+fn Ground.trace(self, address: Address, event: fn() -> Text) {
+  if @is_traced { Console.print("[{@now()}] {name_of(address)} {event()}") }
 }

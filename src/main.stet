@@ -16,6 +16,7 @@ data Play {
   loss: LossPercent = 0,  // percentage of messages that are lost
   repeat: Percent = 0,    // percentage of the rest that arrive twice
   delay: Delay = 1,       // the most ticks that a message takes
+  trace: Bool,            // print every message, save and crash
 }
 
 Command is cli.Cli
@@ -23,7 +24,7 @@ Play is cli.Cli
 
 fn Play.setup(self) -> Setup {
   conditions = Conditions { loss: @loss, repeat: @repeat, max_delay: @delay }
-  Setup { seed: @seed, nodes: @nodes, conditions }
+  Setup { seed: @seed, nodes: @nodes, conditions, is_traced: @trace }
 }
 
 fn report_line(exit_code: u8, e: LineError) -> u8 {

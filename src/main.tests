@@ -96,3 +96,24 @@ test "a bad script or option ends with 2 before anything is played" with scenari
     }
   })
 }
+
+test "a trace shows a restarted node catching up" with scenarios {
+  input = "crash B\nA records 1: 4\nwait 1\nrestart B\nsettle"
+  with_tool(() => {
+    expect run_command("play --nodes 2 --trace", input: input).stdout == """
+      [0] B crashes
+      [0] A saves A1 ball 1: 4
+      [0] A sends A1 to B
+      A1 ball 1: 4
+      [1] A sends summary A1 B0 to B
+      [1] B restarts with 0 records
+      [2] B gets summary A1 B0 from A
+      [2] B sends summary A0 B0 to A
+      [3] A gets summary A0 B0 from B
+      [3] A sends A1 to B
+      [4] B gets A1 from A
+      [4] B saves A1 ball 1: 4
+
+      """
+  })
+}
