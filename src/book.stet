@@ -71,6 +71,11 @@ pub fn Book.add(edit self, record: Record) -> ignorable Bool {
   true
 }
 
+// Returns whether this is an undo whose target hasn't arrived.
+pub fn Book.awaits_target_of(self, record: Record) -> Bool {
+  record.target() is some(target) and not @records.has(target)
+}
+
 pub spec fn Book.is_undone(self, id: Id) -> Bool {
   opaque
   any _, record in @records {

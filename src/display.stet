@@ -11,6 +11,10 @@ pub fn score_text(score: Score) -> Text {
   "{score.runs}/{score.wickets} in {overs} overs"
 }
 
+pub fn section(title: Str, lines: [Text]) -> List<Text> {
+  ["{title}:"] + lines.map(line => "  {line}")
+}
+
 pub fn card_lines(card: Scorecard) -> List<Text> {
   over_rows(card) + ["Total: {score_text(card.total)}"] + queries(card.lines)
 }
@@ -121,7 +125,7 @@ pub fn log_lines(log: Book) -> List<Text> {
   records.map(record => {
     var line = record_text(record)
     if undone.has(record.id) { line.add(" (undone)") }
-    if record.target() is some(target) and not log.records.has(target) {
+    if log.awaits_target_of(record) and record.target() is some(target) {
       line.add(" ({target} hasn't arrived)")
     }
 

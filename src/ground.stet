@@ -23,7 +23,13 @@ type Device {
   is_about_to_crash: Bool = false,
 }
 
-pub data Counts { messages: Int = 0, lost: Int = 0, repeated: Int = 0, crashes: Int = 0 }
+pub data Counts {
+  messages: Int = 0,
+  lost: Int = 0,
+  repeated: Int = 0,
+  crashes: Int = 0,
+  early_undos: Int = 0,  // Undos that reached a node before their target did.
+}
 
 pub type Down { pub readonly address: Address }
 
@@ -137,6 +143,7 @@ fn Ground.deliver(edit self, packet: Packet) {
   if not @is_connected(packet.to) { return }
   edit running = @devices[packet.to].node else return
   output = running.receive(packet.message)
+  @counts.early_undos += output.saves.count(record => running.book.awaits_target_of(record))
   @trace(packet.to, () => "gets {display.message_text(packet.message)} from {name_of(packet.from)}")
   @carry_out(packet.to, output, sender: packet.from)
 }

@@ -117,3 +117,31 @@ test "a trace shows a restarted node catching up" with scenarios {
       """
   })
 }
+
+test "a simulation with nothing going wrong has two records for each ball" with scenarios {
+  options =
+    "--overs 1 --nodes 2 --mistakes 0 --crashes 0 --dropouts 0 --loss 0 --repeat 0 --delay 1"
+  with_tool(() => {
+    expect run_command("simulate {options}").stdout == """
+      Ticks: 90, crashes: 0
+      Messages: 54, lost: 0, repeated: 0
+      Records: 18, undos: 0, undone by both scorers: 0
+      Undos that reached a node before their target: 0
+      Card on every node at the close of play:
+        Over  Balls  Runs  Score  Deliveries
+           1  1-9      13   13/1  1 wd 1 out:Adams wd nb+2 1 1 4
+        Total: 13/1 in 1.0 overs
+      After 0 more records, every node shows 13/1 in 1.0 overs, which is what happened.
+
+      """
+  })
+}
+
+test "a simulation is decided by its seed" with scenarios {
+  with_tool(() => {
+    first = run_command("simulate --overs 2 --trace")
+    expect first.exit_code == 0 and first.stdout.ends_with("2.0 overs, which is what happened.\n")
+    expect run_command("simulate --overs 2 --trace") == first
+    expect run_command("simulate --overs 2 --trace --seed 2") != first
+  })
+}

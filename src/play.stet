@@ -48,9 +48,8 @@ fn print_record(at: Ground, who: Address, id: Id) {
   Console.print(display.record_text(at.book(who).records[id]))
 }
 
-pub fn print_section(title: Str, lines: [Text]) {
-  Console.print("{title}:")
-  for line in lines { Console.print("  {line}") }
+fn print_section(title: Str, lines: [Text]) {
+  for line in display.section(title, lines) { Console.print(line) }
 }
 
 fn refusal_text(refusal: Refusal) -> Text {

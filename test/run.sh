@@ -26,3 +26,13 @@ code=0
 "$PROGRAM" play damaged.txt 2> out || code=$?
 test "$code" = 2
 expect_line "scorers: the script isn't UTF-8"
+
+# A Test match's worth of overs on the most nodes, and then each fault at its worst.
+for options in \
+  '--overs 450 --nodes 26' \
+  '--overs 100 --mistakes 100 --crashes 100 --dropouts 100' \
+  '--overs 20 --loss 99 --repeat 100 --delay 1000'
+do
+  "$PROGRAM" simulate $options > out
+  tail -1 out | grep -q 'which is what happened'
+done

@@ -1,0 +1,198 @@
+// Plays a random innings at a ground where things go wrong, with scorers who make mistakes and
+// correct them, and checks how it ends.
+import random
+import ./book { Ball, Book, Id }
+import ./cricket { Delivery }
+import ./ground { Counts, Down, Ground, Setup }
+import ./innings { Overs }
+import ./network { Address, Percent, happens, name_of }
+import ./node { Refusal }
+import ./scorecard { Scorecard }
+
+// Each percentage is a chance at each ball, for each scorer or node.
+pub data Plan { overs: Overs, mistakes: Percent, crashes: Percent, dropouts: Percent }
+
+const ticks_per_ball = 10
+const restart_chance = 30
+const reconnect_chance = 10
+const notice_chance = 60   // That a given scorer notices a given mistake during play.
+const replace_chance = 75  // That they use a replacement, and not an undo and then a new record.
+
+const scorer_addresses: List<Address> = [0, 1]
+
+// What a scorer still has to put into their device. Jobs wait while it's down.
+type Job = enter(Ball, Delivery) | correct(Id, Ball, due: Int)
+
+pub data Outcome {
+  log: Book,  // At the close of play.
+  counts: Counts,
+  ticks: Int,
+  final_corrections: Int,
+  final_card: Scorecard,
+}
+
+// One of the rules didn't hold, which means that the nodes have a bug.
+pub data Violation { message: Text }
+
+type Simulation {
+  plan: Plan,
+  ground: Ground,
+  rng: random.Rng,
+  bowled: List<Delivery>,
+  jobs: [List<Job>; 2],
+  accepted: List<Id>,
+}
+
+pub fn run(plan: Plan, setup: Setup) -> Outcome {
+  var rng = random.stream(setup.seed, 2)
+  bowled = innings.bowl(edit rng, plan.overs)
+  var simulation = Simulation {
+    plan,
+    ground: Ground.new(setup),
+    rng,
+    bowled,
+    jobs: [[], []],
+    accepted: [],
+  }
+
+  for at in 0..bowled.size { simulation.play_ball(u32(at + 1)) }
+  simulation.finish() catch Down(down) {
+    panic("{name_of(down.address)} crashed after the close of play")
+  }
+}
+
+fn Simulation.actual(self, ball: Ball) -> Delivery { @bowled[ball - 1] }
+
+fn Simulation.play_ball(edit self, ball: Ball) {
+  for address in 0..@ground.node_count() { @disturb(address) }
+  for who in scorer_addresses {
+    actual = @actual(ball)
+    seen = if happens(edit @rng, @plan.mistakes) {
+      innings.misread(edit @rng, actual)
+    } else {
+      actual
+    }
+
+    @jobs[who].push(:enter(ball, seen))
+  }
+
+  for _ in 0..ticks_per_ball {
+    for who in scorer_addresses { @work(who) }
+    @ground.tick()
+  }
+}
+
+fn Simulation.disturb(edit self, address: Address) {
+  if not @ground.is_up(address) {
+    if happens(edit @rng, restart_chance) { @ground.restart(address) }
+  } else if happens(edit @rng, @plan.crashes) {
+    if happens(edit @rng, 50) { @ground.crash(address) } else { @ground.crash_during_save(address) }
+  }
+
+  is_connected = @ground.is_connected(address)
+  if happens(edit @rng, if is_connected { @plan.dropouts } else { reconnect_chance }) {
+    @ground.set_connected(address, not is_connected)
+  }
+}
+
+// A job that a crash interrupts is done again later, though its record may have been saved.
+fn Simulation.work(edit self, who: Address) {
+  for job in replace(edit @jobs[who], []) {
+    is_done = @attempt(who, job) catch e {
+      match e {
+        Down(_) | Refusal(:not_held(_)) => false
+        Refusal(_) => panic("a scorer only corrects entries")
+      }
+    }
+
+    if not is_done { @jobs[who].push(job) }
+  }
+}
+
+// Returns false if it's too soon for the job.
+fn Simulation.attempt(edit self, who: Address, job: Job) -> Bool {
+  match job {
+    :enter(ball, delivery) => {
+      id = @ground.record(who, ball, delivery)
+      @accepted.push(id)
+      if delivery != @actual(ball) { @notice(id, ball) }
+    }
+    :correct(_, _, due) if due > @ground.now() => return false
+    :correct(id, ball, _) => if happens(edit @rng, replace_chance) {
+      @accepted.push(@ground.undo(who, id, @actual(ball)))
+    } else {
+      @accepted.push(@ground.undo(who, id, none))
+      @jobs[who].push(:enter(ball, @actual(ball)))
+    }
+  }
+
+  true
+}
+
+// Either scorer may notice a mistake within three balls, or both may, or neither.
+fn Simulation.notice(edit self, mistake: Id, ball: Ball) {
+  for who in scorer_addresses {
+    if not happens(edit @rng, notice_chance) { continue }
+    @jobs[who].push(:correct(mistake, ball, @ground.now() + @rng.below(3 * ticks_per_ball)))
+  }
+}
+
+// After the close of play nodes stay up and connected, but messages are still lost and repeated.
+fn Simulation.finish(edit self) -> Outcome {
+  for address in 0..@ground.node_count() {
+    @ground.restart(address)  // This also calls off a crash that was waiting for a save.
+    if not @ground.is_connected(address) { @ground.set_connected(address, true) }
+  }
+
+  @finish_jobs()
+  card = @agreed_card()
+  log = copy @ground.book(0)
+  counts = @ground.counts
+  ticks = @ground.now()
+  accepted_in_play = @accepted.size
+
+  @go_through(card)
+  final_card = @agreed_card()
+  if final_card.lines.map(line => copy line.counted()) != @bowled {
+    fail Violation { message: "the corrected card isn't what was bowled" }
+  }
+
+  Outcome { log, counts, ticks, final_corrections: @accepted.size - accepted_in_play, final_card }
+}
+
+// The scorers sit down with the umpires, and each replaces their own entries that are still wrong.
+fn Simulation.go_through(edit self, card: Scorecard) {
+  for line in card.lines {
+    for entry in line.entries {
+      if entry.delivery == @actual(entry.ball) { continue }
+      @jobs[Int(entry.id.scorer)].push(:correct(entry.id, entry.ball, due: 0))
+    }
+  }
+
+  @finish_jobs()
+}
+
+fn Simulation.finish_jobs(edit self) {
+  while @jobs.any(jobs => not jobs.is_empty()) {
+    for who in scorer_addresses { @work(who) }
+    @ground.tick()
+  }
+}
+
+// Lets the nodes catch up, and checks that each has every accepted record and shows the same card.
+fn Simulation.agreed_card(edit self) -> Scorecard {
+  @ground.settle()
+  card = Scorecard.of(@ground.book(0))
+  for address in 0..@ground.node_count() {
+    log = @ground.book(address)
+    if @accepted.first_where(id => not log.records.has(id)) is some(lost) {
+      fail Violation { message: "{name_of(address)} has lost {lost}" }
+    }
+
+    if Scorecard.of(log) != card {
+      fail Violation { message: "A and {name_of(address)} show different cards" }
+    }
+  }
+
+  card
+}
