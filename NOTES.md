@@ -17,3 +17,19 @@
 5. Six legal deliveries make an over. Wides and no-balls add runs, but aren't among the six.
 6. A crash never loses a record that my device accepted, and no identity names two records.
 7. Once our devices can talk again, they all end up with every record.
+
+## Other rules
+- Scorers give each ball's number themselves. One who loses count puts later entries on the wrong
+  balls, which shows as disputes or as balls that only they have, and has to correct each one.
+- A replacement is for the same ball as its target. To move an entry, undo it and record it again.
+- An undo takes out one record, and not the ball: the other scorer's entry for that ball still counts.
+- A scorer can only undo an entry that's on their device. It may be one that's undone already.
+- Undoing a replacement takes out the replacement, and doesn't bring back what it replaced.
+- A scorer may record a ball twice. It counts once, and if the two differ, that's a dispute. During
+  a dispute A's latest entry counts, or B's latest if A has none.
+- A ball that nobody has is left out of the overs, so they're counted from the balls that are there.
+- A wide or a no-ball is worth one run, plus any that were scored. Byes and leg byes are just runs.
+- Batters' names are one word, and are compared exactly. Any delivery may have one dismissal.
+- Ball numbers and a delivery's runs go up to 4,294,967,295.
+- A script is checked before any of it is played, and stops at the first step that a device refuses.
+- Restarting a node that's running stops it first. Crashing one that's down does nothing.
