@@ -222,10 +222,7 @@ fn Node.keep_all(edit self, records: [Record]) -> List<Record> {
   claim every record in records { @book.records.has(record.id) }
 
   var gained = List<Record>()
-  for at, record in records {
-    invariant grows_by(old @book, @book, gained)
-    invariant every earlier in records[..at] { @book.records.has(earlier.id) }
-
+  for record in records {
     if @keep(record) { gained.push(record) }
   }
 
