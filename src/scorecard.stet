@@ -9,7 +9,11 @@ pub data Line { entries: List<Entry> } where entries.size > 0
 pub fn Line.ball(self) -> Ball { @entries[0].ball }
 
 // Returns the one delivery that counts. During a dispute that's A's latest, or else B's latest.
-pub fn Line.counted(self) -> read Delivery { @entries[0].delivery }
+pub fn Line.counted(self) -> read Delivery {
+  claim @entries.any(entry => entry.delivery == result)
+
+  @entries[0].delivery
+}
 
 pub fn Line.is_disputed(self) -> Bool {
   claim result == any one in @entries {
