@@ -33,3 +33,6 @@
 - Ball numbers and a delivery's runs go up to 4,294,967,295.
 - A script is checked before any of it is played, and stops at the first step that a device refuses.
 - Restarting a node that's running stops it first. Crashing one that's down does nothing.
+- Nodes that can talk but don't catch up have broken rule 7. `settle` and `simulate` say so after
+  waiting long enough for 50 exchanges to get through: 252 ticks on a perfect network, and about
+  2.5 million at 99% loss.

@@ -21,7 +21,7 @@ The last one ends with:
 
 Both commands take `--trace`, which prints every message, save and crash, and `--help` lists the
 other options. The same seed gives the same run. The exit code is 1 if a device refuses a step of a
-script or a simulation breaks a rule, and 2 for a bad script or option.
+script or the nodes break a rule, and 2 for a bad script or option.
 
 ## Scripts
 | Line | What happens |

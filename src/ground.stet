@@ -14,6 +14,7 @@ pub data Setup {
   nodes: NodeCount = 3,
   conditions: Conditions = Conditions {},
   is_traced: Bool = false,
+  patience: Int? = none,  // In place of the one that suits the conditions.
 }
 
 type Device {
@@ -33,11 +34,19 @@ pub data Counts {
 
 pub type Down { pub readonly address: Address }
 
+// One of the rules didn't hold, which means that the nodes have a bug.
+pub data Violation { message: Text }
+
+pub Violation is Shown {
+  fn text(self) -> Text { "a rule was broken: {@message}" }
+}
+
 pub type Ground {
   devices: List<Device>,
   network: Network,
   rng: random.Rng,
   is_traced: Bool,
+  pub readonly patience: Int,  // The most ticks that nodes may take to catch up.
   pub readonly counts: Counts,
 }
 
@@ -49,6 +58,7 @@ pub fn Ground.new(setup: Setup) -> Ground {
     network: Network.new(setup.conditions, random.stream(setup.seed, 0)),
     rng: random.stream(setup.seed, 1),
     is_traced: setup.is_traced,
+    patience: setup.patience else setup.conditions.patience(),
     counts: Counts {},
   }
 }
@@ -121,22 +131,32 @@ pub fn Ground.tick(edit self) {
 
 // Runs until the nodes that are up and connected hold the same records. The faults go on meanwhile.
 pub fn Ground.settle(edit self) {
-  while not @is_settled() { @tick() }
+  var waited = 0
+  while @unsettled_pair() is some((one, other)) {
+    if waited >= @patience {
+      names = "{name_of(one)} and {name_of(other)}"
+      fail Violation { message: "{names} still hold different records after {waited} ticks" }
+    }
+
+    @tick()
+    waited += 1
+  }
 }
 
-fn Ground.is_settled(self) -> Bool {
-  var first: read Book? = none
-  for device in @devices {
+// Finds two nodes that are up and connected, and hold different records.
+fn Ground.unsettled_pair(self) -> (Address, Address)? {
+  var first: (Address, read Book)? = none
+  for address, device in @devices {
     some(running) = device.node else continue
     if not device.is_connected { continue }
-    if first is some(book) {
-      if book.records != running.book.records { return false }
+    if first is some((first_address, book)) {
+      if book.records != running.book.records { return (first_address, address) }
     } else {
-      first = running.book
+      first = (address, running.book)
     }
   }
 
-  true
+  none
 }
 
 fn Ground.deliver(edit self, packet: Packet) {

@@ -56,6 +56,19 @@ test "a crash during a save can come before it or before any send, and never aft
   expect outcomes.keys().sorted() == [(0, 0, 0), (1, 0, 0), (1, 1, 0), (1, 1, 1)]
 }
 
+test "settling gives up on nodes that haven't caught up in time, and names two of them" {
+  var ground = Ground.new(Setup { patience: 2 })
+  ground.crash(0)
+  ground.set_connected(2, false)
+  _ = ground.record(1, 1, delivery("4"))
+  ground.set_connected(2, true)
+  expect ground.settle() fails Violation {
+    message: "B and C still hold different records after 2 ticks",
+  }
+
+  expect ground.settle() succeeds  // The reply to C's summary was on its way.
+}
+
 type Anyone = Int where 0 <= it < 3
 type Writer = Int where 0 <= it < 2
 type Few = u32 where 1 <= it <= 3

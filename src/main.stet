@@ -71,7 +71,7 @@ fn play_script(file: cli.File?, setup: Setup) -> u8 {
 
 fn simulate_innings(plan: Plan, setup: Setup) -> u8 {
   outcome = simulation.run(plan, setup) catch violation {
-    return io.report(1, "scorers: a rule was broken: {system.unquoted_line(violation.message)}")
+    return io.report(1, "scorers: {system.unquoted_line("{violation}")}")
   }
 
   for line in report.lines(outcome) { Console.print(line) }

@@ -145,3 +145,31 @@ test "a simulation is decided by its seed" with scenarios {
     expect run_command("simulate --overs 2 --trace --seed 2") != first
   })
 }
+
+// No option breaks a rule, so these two give the nodes no time to catch up.
+fn impatient_simulation() -> u8 {
+  plan = Plan { overs: 1, mistakes: 0, crashes: 0, dropouts: 100 }
+  simulate_innings(plan, Setup { patience: 0 })
+}
+
+fn impatient_play() -> u8 { play_script(none, Setup { patience: 0 }) }
+
+test "a simulation that breaks a rule says so, and ends with 1" with scenarios {
+  scenarios.run(impatient_simulation, autostart: false, () => {
+    expect run_command("") == CommandResult {
+      exit_code: 1,
+      stderr: "scorers: a rule was broken: A and B still hold different records after 0 ticks\n",
+    }
+  })
+}
+
+test "a script whose nodes never settle says so, and ends with 1" with scenarios {
+  message = "a rule was broken: A and B still hold different records after 0 ticks"
+  scenarios.run(impatient_play, autostart: false, () => {
+    expect run_command("", input: "A records 1: 4\nsettle\nshow B") == CommandResult {
+      exit_code: 1,
+      stdout: "A1 ball 1: 4\n",
+      stderr: "scorers: line 2: {message}\n",
+    }
+  })
+}

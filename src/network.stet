@@ -1,6 +1,6 @@
 // A simulated network that loses, delays and repeats messages. A seed decides all that it does.
 import random
-import ./node { Message }
+import ./node { Message, ticks_between_summaries }
 
 // Nodes are named by letter, and 0 is A.
 pub type Address = Int where 0 <= it < 26
@@ -17,6 +17,15 @@ pub type LossPercent = Int where 0 <= it <= 99  // If everything were lost, node
 pub type Delay = Int where 1 <= it <= 1000
 
 pub data Conditions { loss: LossPercent = 0, repeat: Percent = 0, max_delay: Delay = 1 }
+
+// Returns how many ticks to wait for nodes to catch up, before concluding that they never will.
+// That's time for 50 summaries and their replies to get through, on average, so the chance that a
+// node gets no reply at all from another is below 1 in 10^21.
+pub fn Conditions.patience(self) -> Int {
+  arriving = 100 - @loss
+  summaries = (50 * 100 * 100).ceil_div(arriving * arriving)
+  summaries * ticks_between_summaries + 2 * @max_delay
+}
 
 pub fn happens(edit rng: random.Rng, chance: Percent) -> Bool { rng.below(100) < chance }
 

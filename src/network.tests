@@ -39,6 +39,12 @@ test "the seed decides what happens" {
   expect arrivals_under(conditions, 7) != arrivals_under(conditions, 8)
 }
 
+test "a worse network is waited for longer" {
+  expect Conditions {}.patience() == 252
+  expect Conditions { loss: 50, max_delay: 20 }.patience() == 1040
+  expect Conditions { loss: 99, max_delay: 1000 }.patience() == 2_502_000
+}
+
 test "a node's name is one capital letter" {
   expect parse_address("A") == 0 and parse_address("Z") == 25 and name_of(2) == 'C'
   expect parse_address(each("", "a", "AB", "@", "[")) is none

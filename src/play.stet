@@ -1,7 +1,7 @@
 // Carries out a script at a ground, and prints what the scorers see.
 import ./book { Id }
 import ./display
-import ./ground { Down, Ground, Setup }
+import ./ground { Down, Ground, Setup, Violation }
 import ./network { Address, name_of }
 import ./node { Refusal }
 import ./scorecard { Scorecard }
@@ -15,6 +15,7 @@ pub fn run(steps: [Step], setup: Setup) {
       message = match e {
         Down(down) => "{name_of(down.address)} has crashed, and hasn't been restarted"
         Refusal(refusal) => refusal_text(refusal)
+        Violation(violation) => "{violation}"
       }
 
       fail LineError { line_number: step.line_number, message }

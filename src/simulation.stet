@@ -3,7 +3,7 @@
 import random
 import ./book { Ball, Book, Id }
 import ./cricket { Delivery }
-import ./ground { Counts, Down, Ground, Setup }
+import ./ground { Counts, Down, Ground, Setup, Violation }
 import ./innings { Overs }
 import ./network { Address, Percent, happens, name_of }
 import ./node { Refusal }
@@ -13,6 +13,7 @@ import ./scorecard { Scorecard }
 pub data Plan { overs: Overs, mistakes: Percent, crashes: Percent, dropouts: Percent }
 
 const ticks_per_ball = 10
+const ticks_to_notice = 3 * ticks_per_ball
 const restart_chance = 30
 const reconnect_chance = 10
 const notice_chance = 60   // That a given scorer notices a given mistake during play.
@@ -31,9 +32,6 @@ pub data Outcome {
   final_card: Scorecard,
 }
 
-// One of the rules didn't hold, which means that the nodes have a bug.
-pub data Violation { message: Text }
-
 type Simulation {
   plan: Plan,
   ground: Ground,
@@ -43,25 +41,25 @@ type Simulation {
   accepted: List<Id>,
 }
 
-pub fn run(plan: Plan, setup: Setup) -> Outcome {
+fn Simulation.new(plan: Plan, setup: Setup) -> Simulation {
   var rng = random.stream(setup.seed, 2)
   bowled = innings.bowl(edit rng, plan.overs)
-  var simulation = Simulation {
-    plan,
-    ground: Ground.new(setup),
-    rng,
-    bowled,
-    jobs: [[], []],
-    accepted: [],
-  }
+  Simulation { plan, ground: Ground.new(setup), rng, bowled, jobs: [[], []], accepted: [] }
+}
 
-  for at in 0..bowled.size { simulation.play_ball(u32(at + 1)) }
+pub fn run(plan: Plan, setup: Setup) -> Outcome {
+  var simulation = Simulation.new(plan, setup)
+  simulation.play()
   simulation.finish() catch Down(down) {
     panic("{name_of(down.address)} crashed after the close of play")
   }
 }
 
 fn Simulation.actual(self, ball: Ball) -> Delivery { @bowled[ball - 1] }
+
+fn Simulation.play(edit self) {
+  for at in 0..@bowled.size { @play_ball(u32(at + 1)) }
+}
 
 fn Simulation.play_ball(edit self, ball: Ball) {
   for address in 0..@ground.node_count() { @disturb(address) }
@@ -133,7 +131,7 @@ fn Simulation.attempt(edit self, who: Address, job: Job) -> Bool {
 fn Simulation.notice(edit self, mistake: Id, ball: Ball) {
   for who in scorer_addresses {
     if not happens(edit @rng, notice_chance) { continue }
-    @jobs[who].push(:correct(mistake, ball, @ground.now() + @rng.below(3 * ticks_per_ball)))
+    @jobs[who].push(:correct(mistake, ball, @ground.now() + @rng.below(ticks_to_notice)))
   }
 }
 
@@ -172,8 +170,14 @@ fn Simulation.go_through(edit self, card: Scorecard) {
   @finish_jobs()
 }
 
+// A correction waits until it's due and its target has arrived, and may leave a ball to enter.
 fn Simulation.finish_jobs(edit self) {
-  while @jobs.any(jobs => not jobs.is_empty()) {
+  deadline = @ground.now() + ticks_to_notice + @ground.patience + ticks_per_ball
+  while @jobs.find_where(jobs => not jobs.is_empty()) is some(waiting) {
+    if @ground.now() >= deadline {
+      fail Violation { message: "{name_of(waiting)} never got a record that it has to correct" }
+    }
+
     for who in scorer_addresses { @work(who) }
     @ground.tick()
   }

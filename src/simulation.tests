@@ -1,4 +1,5 @@
 import ./network { Conditions }
+import ./samples { a }
 
 type FewOvers = u16 where 1 <= it <= 3
 type FewNodes = Int where 2 <= it <= 4
@@ -41,4 +42,24 @@ test "a long bad match has all the cases that the rules are for" {
   expect outcome.log.records.count((_, record) => record.target() is not none)
     > outcome.log.undone().size
   expect Scorecard.of(outcome.log).lines.any(line => line.is_disputed())
+}
+
+// An over in which nothing went wrong, just before it's checked.
+fn quiet_over() -> Simulation {
+  var simulation = Simulation.new(Plan { overs: 1, mistakes: 0, crashes: 0, dropouts: 0 }, Setup {})
+  simulation.play()
+  simulation
+}
+
+fn verdict(take simulation: Simulation) -> Text {
+  _ = simulation.finish() catch Violation(violation) { return violation.message }
+  "no rule was broken"
+}
+
+test "a quiet over breaks no rule" { expect verdict(quiet_over()) == "no rule was broken" }
+
+test "a correction whose target never arrives is reported, and not waited for forever" {
+  var simulation = quiet_over()
+  simulation.jobs[1].push(:correct(a(99), 1, due: 0))
+  expect verdict(simulation) == "B never got a record that it has to correct"
 }
