@@ -1,7 +1,8 @@
 // Plays a random innings at a ground where things go wrong, with scorers who make mistakes and
 // correct them, and checks how it ends.
 import random
-import ./book { Ball, Book, Id }
+import ./audit
+import ./book { Ball, Book, Id, Record }
 import ./cricket { Delivery }
 import ./ground { Counts, Down, Ground, Setup, Violation }
 import ./innings { Overs }
@@ -38,7 +39,7 @@ type Simulation {
   rng: random.Rng,
   bowled: List<Delivery>,
   jobs: [List<Job>; 2],
-  accepted: List<Id>,
+  accepted: List<Record>,  // As the scorers meant them.
 }
 
 fn Simulation.new(plan: Plan, setup: Setup) -> Simulation {
@@ -99,7 +100,12 @@ fn Simulation.work(edit self, who: Address) {
     is_done = @attempt(who, job) catch e {
       match e {
         Down(_) | Refusal(:not_held(_)) => false
-        Refusal(_) => panic("a scorer only corrects entries")
+        Refusal(:nothing_to_undo(id)) => {
+          fail Violation {
+            message: "{id} was accepted as an entry, but is an undo on {name_of(who)}",
+          }
+        }
+        Refusal(:not_a_scorer) => panic("only scorers have jobs")
       }
     }
 
@@ -112,14 +118,16 @@ fn Simulation.attempt(edit self, who: Address, job: Job) -> Bool {
   match job {
     :enter(ball, delivery) => {
       id = @ground.record(who, ball, delivery)
-      @accepted.push(id)
+      @accepted.push(Record { id, ball, action: :enter(delivery) })
       if delivery != @actual(ball) { @notice(id, ball) }
     }
     :correct(_, _, due) if due > @ground.now() => return false
-    :correct(id, ball, _) => if happens(edit @rng, replace_chance) {
-      @accepted.push(@ground.undo(who, id, @actual(ball)))
+    :correct(target, ball, _) => if happens(edit @rng, replace_chance) {
+      id = @ground.undo(who, target, @actual(ball))
+      @accepted.push(Record { id, ball, action: :replace(target, @actual(ball)) })
     } else {
-      @accepted.push(@ground.undo(who, id, none))
+      id = @ground.undo(who, target, none)
+      @accepted.push(Record { id, ball, action: :undo(target) })
       @jobs[who].push(:enter(ball, @actual(ball)))
     }
   }
@@ -142,6 +150,7 @@ fn Simulation.finish(edit self) -> Outcome {
     if not @ground.is_connected(address) { @ground.set_connected(address, true) }
   }
 
+  audit.check_authors_hold_their_records(@books())
   @finish_jobs()
   card = @agreed_card()
   log = copy @ground.book(0)
@@ -151,9 +160,7 @@ fn Simulation.finish(edit self) -> Outcome {
 
   @go_through(card)
   final_card = @agreed_card()
-  if final_card.lines.map(line => copy line.counted()) != @bowled {
-    fail Violation { message: "the corrected card isn't what was bowled" }
-  }
+  audit.check_card_is(final_card, @bowled)
 
   Outcome { log, counts, ticks, final_corrections: @accepted.size - accepted_in_play, final_card }
 }
@@ -186,17 +193,13 @@ fn Simulation.finish_jobs(edit self) {
 // Lets the nodes catch up, and checks that each has every accepted record and shows the same card.
 fn Simulation.agreed_card(edit self) -> Scorecard {
   @ground.settle()
-  card = Scorecard.of(@ground.book(0))
-  for address in 0..@ground.node_count() {
-    log = @ground.book(address)
-    if @accepted.first_where(id => not log.records.has(id)) is some(lost) {
-      fail Violation { message: "{name_of(address)} has lost {lost}" }
-    }
+  books = @books()
+  audit.check_all_hold(books, @accepted)
+  audit.common_card(books)
+}
 
-    if Scorecard.of(log) != card {
-      fail Violation { message: "A and {name_of(address)} show different cards" }
-    }
-  }
-
-  card
+fn Simulation.books(self) -> List<read Book> {
+  var books = List<read Book>()
+  for address in 0..@ground.node_count() { books.push(@ground.book(address)) }
+  books
 }

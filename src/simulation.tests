@@ -1,5 +1,5 @@
 import ./network { Conditions }
-import ./samples { a }
+import ./samples { a, delivery }
 
 type FewOvers = u16 where 1 <= it <= 3
 type FewNodes = Int where 2 <= it <= 4
@@ -62,4 +62,30 @@ test "a correction whose target never arrives is reported, and not waited for fo
   var simulation = quiet_over()
   simulation.jobs[1].push(:correct(a(99), 1, due: 0))
   expect verdict(simulation) == "B never got a record that it has to correct"
+}
+
+test "a simulation notices when an accepted record is lost" {
+  var simulation = quiet_over()
+  simulation.ground = Ground.new(Setup {})
+  expect verdict(simulation) == "A has lost A1"
+}
+
+test "a simulation notices when an accepted record's identity is given to another" {
+  var simulation = quiet_over()
+  simulation.ground = Ground.new(Setup {})
+  _ = simulation.ground.record(0, 1, delivery("99"))
+  expect verdict(simulation) == "A1 on A isn't what was accepted"
+}
+
+test "a simulation notices when an entry that it has to correct has become an undo" {
+  var simulation = quiet_over()
+  undo = simulation.ground.undo(0, a(1), none)
+  simulation.jobs[1].push(:correct(undo, 1, due: 0))
+  expect verdict(simulation) == "{undo} was accepted as an entry, but is an undo on B"
+}
+
+test "a simulation notices when the corrected card isn't what was bowled" {
+  var simulation = quiet_over()
+  simulation.bowled.push(delivery("4"))
+  expect verdict(simulation) == "the corrected card isn't what was bowled"
 }
