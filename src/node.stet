@@ -39,19 +39,31 @@ pub type Node {
   pub readonly book: Book,
   highest: Numbers,
   unbroken: Numbers,  // How far each scorer's records run with none missing.
-  ticks_to_summary: Size,
+  pub readonly ticks_to_summary: Size,
 }
-  claim holds_up_to(@book, @unbroken)
+  claim is_summary_of(@book, @unbroken)
+  claim @ticks_to_summary < 5
+  // Only a tick moves the next summary, so no amount of other work can put it off.
+  claim every method except [tick] { @ticks_to_summary == old @ticks_to_summary }
   claim every id, _ in @book.records { id.number <= @highest.get(id.scorer) }
 
 pub spec fn holds_up_to(book: Book, numbers: Numbers) -> Bool {
   every id: Id { id.number > numbers.get(id.scorer) or book.records.has(id) }
 }
 
+// Each number is the last before the first record that's missing, so a summary neither hides a
+// record that the book lacks nor asks again for the whole log.
+pub spec fn is_summary_of(book: Book, numbers: Numbers) -> Bool {
+  holds_up_to(book, numbers) and every id: Id {
+    id.number != numbers.get(id.scorer) + 1 or not book.records.has(id)
+  }
+}
+
 // Starts a node from the records on its disk, which are all that a crash leaves it.
 pub fn Node.start(scorer: Scorer?, saved: [Record]) -> Node {
   claim every record in saved { result.book.records.has(record.id) }
   claim every _, record in result.book.records { saved.has(record) }
+  claim result.ticks_to_summary == 0
 
   var node = Node {
     scorer,
@@ -80,6 +92,10 @@ fn Node.keep(edit self, record: Record) -> Bool {
   // The record may have filled a gap.
   scorer = record.id.scorer
   loop {
+    invariant every other: Scorer {
+      other == scorer or @unbroken.get(other) == (old @unbroken).get(other)
+    }
+
     next = Id { scorer, number: @unbroken.get(scorer) + 1 }
     if not @book.records.has(next) { return is_new }
     @unbroken.raise_to(next)
@@ -160,11 +176,27 @@ pub fn Node.undo(edit self, target: Id, replacement: Delivery?) -> Output {
 // way.
 pub fn Node.tick(edit self) -> Output {
   claim identical(@book, old @book) and result.saves.is_empty()
-  claim if result.send is some(:to_all(:summary(numbers))) { holds_up_to(@book, numbers) }
+  claim if old @ticks_to_summary == 0 {
+    asks(@book, result) and @ticks_to_summary == 4
+  } else {
+    result.send is none and @ticks_to_summary == old @ticks_to_summary - 1
+  }
 
   is_due = @ticks_to_summary == 0
   @ticks_to_summary = if is_due { ticks_between_summaries - 1 } else { @ticks_to_summary - 1 }
   if is_due { Output { send: :to_all(:summary(@unbroken)) } } else { Output {} }
+}
+
+pub spec fn asks(book: Book, output: Output) -> Bool {
+  output.send is some(:to_all(:summary(numbers))) and is_summary_of(book, numbers)
+}
+
+// Whatever state a node is in, it asks for what it lacks within five ticks.
+pub fn keeps_asking(take node: Node) -> ProofOnly<Bool> {
+  claim result
+
+  outputs = [node.tick(), node.tick(), node.tick(), node.tick(), node.tick()]
+  proof_only(any output in outputs { asks(node.book, output) })
 }
 
 pub fn Node.receive(edit self, message: Message) -> Output {
