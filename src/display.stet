@@ -58,7 +58,7 @@ fn queries(lines: [Line]) -> List<Text> {
 
 fn dispute_text(line: Line) -> Text {
   sides = line.entries.map(entry => "{entry.id} says {entry.delivery.notation()}").join(", ")
-  "Ball {line.ball()} is disputed: {sides} (counting {line.entries[0].id})"
+  "Ball {line.ball()} is disputed: {sides} (counting {line.counted_entry().id})"
 }
 
 // Some consecutive balls.

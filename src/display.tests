@@ -39,6 +39,15 @@ test "disputes, balls that one scorer has and balls that nobody has are all show
     """
 }
 
+test "a dispute lists every entry, and counts A's latest or else B's latest" {
+  by_b = [entered(b(1), 1, "1"), entered(b(2), 1, "2")]
+  expect shown(by_b).contains("Ball 1 is disputed: B2 says 2, B1 says 1 (counting B2)")
+  expect shown(by_b + [entered(a(1), 1, "3"), entered(a(2), 1, "4")]).ends_with("""
+    Total: 4/0 in 0.1 overs
+    Ball 1 is disputed: A2 says 4, A1 says 3, B2 says 2, B1 says 1 (counting A2)
+    """)
+}
+
 test "a ball that one scorer strikes out and the other keeps is shown" {
   expect shown([entered(a(1), 1, "4"), entered(b(1), 1, "4"), undid(a(2), 1, a(1))])
     .ends_with("Total: 4/0 in 0.1 overs\nOnly B has ball 1")

@@ -4,15 +4,28 @@ import ./book { Ball, Book, Entry }
 import ./cricket { Delivery, balls_per_over }
 
 // One ball, with every entry that stands for it.
-pub data Line { entries: List<Entry> } where entries.size > 0
+pub type Line { pub readonly entries: List<Entry> } where entries.size > 0
+  claim every entry in @entries { entry.ball == @entries[0].ball }
+  claim @entries.strictly_sorted(book.comes_before)
 
 pub fn Line.ball(self) -> Ball { @entries[0].ball }
 
-// Returns the one delivery that counts. During a dispute that's A's latest, or else B's latest.
+// Returns the one entry that counts: A's latest, or else B's latest.
+pub fn Line.counted_entry(self) -> read Entry {
+  claim @entries.has(result)
+  claim (result.id.scorer is :a) == @entries.any(entry => entry.id.scorer is :a)
+  claim every entry in @entries {
+    if entry.id.scorer == result.id.scorer { entry.id.number <= result.id.number }
+  }
+
+  @entries[0]
+}
+
 pub fn Line.counted(self) -> read Delivery {
   claim @entries.any(entry => entry.delivery == result)
+  claim result == @counted_entry().delivery
 
-  @entries[0].delivery
+  @counted_entry().delivery
 }
 
 pub fn Line.is_disputed(self) -> Bool {
