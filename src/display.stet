@@ -1,14 +1,12 @@
 // What a node shows: its scorecard, and the log behind it.
 import unicode
 import ./book { Book, Record, Scorer }
-import ./cricket { balls_per_over }
 import ./node { Message }
-import ./scorecard { Line, Score, Scorecard }
+import ./scorecard { Line, Over, Score, Scorecard }
 
 // As in "17/2 in 1.3 overs": 17 runs for 2 wickets, after one over and three legal balls.
 pub fn score_text(score: Score) -> Text {
-  overs = "{score.legal_balls / balls_per_over}.{score.legal_balls % balls_per_over}"
-  "{score.runs}/{score.wickets} in {overs} overs"
+  "{score.runs}/{score.wickets} in {score.whole_overs()}.{score.spare_balls()} overs"
 }
 
 pub fn section(title: Str, lines: [Text]) -> List<Text> {
@@ -23,17 +21,14 @@ fn over_rows(card: Scorecard) -> List<Text> {
   if card.overs.is_empty() { return [] }
 
   var rows: List<List<Text>> = [["Over", "Balls", "Runs", "Score", "Deliveries"]]
-  var runs = 0, wickets = 0
-  for at, over in card.overs {
-    score = scorecard.score_of(over.lines)
-    runs += score.runs
-    wickets += score.wickets
-    balls = Span { first: over.lines[0].ball(), last: over.lines[over.lines.size - 1].ball() }
-    marks = over.lines.map(mark).join(" ")
-    rows.push(["{at + 1}", "{balls}", "{score.runs}", "{runs}/{wickets}", marks])
-  }
-
+  for at, over in card.overs { rows.push(over_cells(at + 1, over)) }
   unicode.format_table(rows, [:right, :left, :right, :right]).lines().map(row => "{row}")
+}
+
+fn over_cells(number: Int, over: Over) -> List<Text> {
+  balls = Span { first: over.lines[0].ball(), last: over.lines[over.lines.size - 1].ball() }
+  marks = over.lines.map(mark).join(" ")
+  ["{number}", "{balls}", "{over.score.runs}", "{over.so_far.runs}/{over.so_far.wickets}", marks]
 }
 
 fn mark(line: Line) -> Text {

@@ -68,12 +68,29 @@ fn lines_of(entries: [Entry]) -> List<Line> {
 
 pub data Score { runs: Int, wickets: Int, legal_balls: Int }
 
+// The overs figure, as in 1.3: one whole over, and three legal balls of the next.
+pub fn Score.whole_overs(self) -> Int { @legal_balls / balls_per_over }
+pub fn Score.spare_balls(self) -> Int { @legal_balls % balls_per_over }
+
+fn Score.plus(self, other: Score) -> Score {
+  Score {
+    runs: @runs + other.runs,
+    wickets: @wickets + other.wickets,
+    legal_balls: @legal_balls + other.legal_balls,
+  }
+}
+
+// A wide or a no-ball is worth one run more than was scored from it.
+pub spec fn Score.is_of(self, lines: [Line]) -> Bool {
+  @runs
+      == lines.sum(line => Int(line.counted().runs))
+        + lines.count(line => line.counted().kind is not :legal)
+    and @wickets == lines.count(line => line.counted().dismissed is not none)
+    and @legal_balls == legal_count(lines)
+}
+
 pub fn score_of(lines: [Line]) -> Score {
-  claim result.runs
-    == lines.sum(line => Int(line.counted().runs))
-      + lines.count(line => not line.counted().is_legal())
-  claim result.wickets == lines.count(line => line.counted().dismissed is not none)
-  claim result.legal_balls == legal_count(lines)
+  claim result.is_of(lines)
 
   Score {
     runs: lines.sum(line => line.counted().total_runs()),
@@ -84,7 +101,11 @@ pub fn score_of(lines: [Line]) -> Score {
 
 pub spec fn legal_count(lines: [Line]) -> Int { lines.count(line => line.counted().kind is :legal) }
 
-pub data Over { lines: List<Line> }
+pub data Over {
+  lines: List<Line>,
+  score: Score,   // From this over alone.
+  so_far: Score,  // From the start of the innings to the end of this over.
+}
 
 // An over ends with its sixth legal delivery, so a wide that follows belongs to the next one.
 pub spec fn Over.is_complete(self) -> Bool {
@@ -98,25 +119,68 @@ pub spec fn are_overs(overs: [Over]) -> Bool {
   }
 }
 
+// The legal balls of an unfinished last over.
+pub spec fn spare_balls_in(overs: [Over]) -> Int {
+  if overs.last() is some(last) and not last.is_complete() { legal_count(last.lines) } else { 0 }
+}
+
+// Each over's score is that of its own balls, and its score so far adds up the overs until then.
+pub spec fn are_scored(overs: [Over]) -> Bool {
+  every at, over in overs {
+    over.score.is_of(over.lines)
+      and over.so_far.runs == over.score.runs + if at == 0 { 0 } else { overs[at - 1].so_far.runs }
+      and over.so_far.wickets
+        == over.score.wickets + if at == 0 { 0 } else { overs[at - 1].so_far.wickets }
+  }
+}
+
+spec fn ends_on_total(overs: [Over]) -> Bool {
+  if overs.last() is some(last) {
+    last.so_far.is_of(overs.flat_map(over => over.lines))
+  } else {
+    true
+  }
+}
+
+fn add_over(edit overs: List<Over>, take lines: List<Line>) {
+  proved require ends_on_total(overs)
+
+  claim ends_on_total(overs)
+
+  spec earlier = overs.flat_map(over => over.lines)
+  spec added = lines
+  score = score_of(lines)
+  so_far = if overs.last() is some(last) { last.so_far.plus(score) } else { score }
+  prove so_far.is_of(earlier + added)
+  overs.push(Over { lines, score, so_far })
+  prove overs.flat_map(over => over.lines) == earlier + added
+}
+
 fn overs_of(lines: [Line]) -> List<Over> {
   claim result.flat_map(over => over.lines) == lines
-  claim are_overs(result)
+  claim are_overs(result) and are_scored(result)
+  claim if result.last() is some(last) { last.so_far.is_of(lines) }
+  claim result.count(over => over.is_complete()) == legal_count(lines) / 6
+  claim spare_balls_in(result) == legal_count(lines) % 6
 
   var overs = List<Over>(), current = List<Line>(), legal_balls = 0
   for at, line in lines {
     invariant overs.flat_map(over => over.lines) + current == lines[..at]
     invariant every over in overs { over.is_complete() }
     invariant legal_balls == legal_count(current) and legal_balls < 6
+    invariant are_scored(overs)
+    invariant ends_on_total(overs)
+    invariant legal_count(lines[..at]) == 6 * overs.size + legal_balls
 
     current.push(line)
     if line.counted().is_legal() { legal_balls += 1 }
     if legal_balls == balls_per_over {
-      overs.push(Over { lines: replace(edit current, []) })
+      add_over(edit overs, replace(edit current, []))
       legal_balls = 0
     }
   }
 
-  if not current.is_empty() { overs.push(Over { lines: current }) }
+  if not current.is_empty() { add_over(edit overs, current) }
   overs
 }
 
@@ -126,7 +190,12 @@ pub fn Scorecard.of(log: Book) -> Scorecard {
   claim result.lines.flat_map(line => line.entries) == log.standing()
   claim has_each_ball_once(result.lines)
   claim result.overs.flat_map(over => over.lines) == result.lines and are_overs(result.overs)
-  claim result.total == score_of(result.lines)
+  claim result.total.is_of(result.lines) and are_scored(result.overs)
+
+  // The total agrees with the rows above it.
+  claim if result.overs.last() is some(last) { last.so_far == result.total }
+  claim result.total.whole_overs() == result.overs.count(over => over.is_complete())
+  claim result.total.spare_balls() == spare_balls_in(result.overs)
 
   lines = lines_of(log.standing())
   Scorecard { lines, overs: overs_of(lines), total: score_of(lines) }

@@ -25,6 +25,14 @@ test "wides and no-balls add runs, and aren't among an over's six" {
   expect card.total == Score { runs: 17, wickets: 2, legal_balls: 6 }
 }
 
+test "each over has its own score, and the score so far" {
+  card = card_of(innings("1 1 1 1 1 out:Root 4 wd 4 4 4 4 out:Pope nb+2"))
+  expect card.overs.map(over => (over.score.runs, over.score.wickets)) == [(5, 1), (21, 1), (3, 0)]
+  expect card.overs.map(over => (over.so_far.runs, over.so_far.wickets))
+    == [(5, 1), (26, 2), (29, 2)]
+  expect card.total.whole_overs() == 2 and card.total.spare_balls() == 0
+}
+
 test "correcting a legal ball to a wide moves the end of the over" {
   records = innings("0 1 2 3 4 5 6")
   expect card_of(records).marks() == ["0 1 2 3 4 5", "6"]
