@@ -1,6 +1,6 @@
 // What a node shows: its scorecard, and the log behind it.
 import unicode
-import ./book { Book, Record, Scorer }
+import ./book { Book, Entry, Record, Scorer }
 import ./node { Message }
 import ./scorecard { Line, Over, Score, Scorecard }
 
@@ -14,6 +14,10 @@ pub fn section(title: Str, lines: [Text]) -> List<Text> {
 }
 
 pub fn card_lines(card: Scorecard) -> List<Text> {
+  claim every line in card.lines {
+    if line.is_disputed() { result.has(dispute_text(line)) }
+  }
+
   over_rows(card) + ["Total: {score_text(card.total)}"] + queries(card.lines)
 }
 
@@ -38,6 +42,10 @@ fn mark(line: Line) -> Text {
 // What the scorers should look into. A ball that one of them missed, or has struck out while the
 // other hasn't, is a disagreement too, though it may only be a record that's still on its way.
 fn queries(lines: [Line]) -> List<Text> {
+  claim every line in lines {
+    if line.is_disputed() { result.has(dispute_text(line)) }
+  }
+
   var found = lines.filter(line => line.is_disputed()).map(dispute_text)
   for scorer in Scorer.all {
     alone = lines.filter(line => line.entries.all(entry => entry.id.scorer == scorer))
@@ -52,8 +60,32 @@ fn queries(lines: [Line]) -> List<Text> {
 }
 
 fn dispute_text(line: Line) -> Text {
-  sides = line.entries.map(entry => "{entry.id} says {entry.delivery.notation()}").join(", ")
+  claim every entry in line.entries { result.contains(side_text(entry)) }
+
+  sides = line.entries.map(side_text).join(", ")
   "Ball {line.ball()} is disputed: {sides} (counting {line.counted_entry().id})"
+}
+
+fn side_text(entry: Entry) -> Text { "{entry.id} says {entry.delivery.notation()}" }
+
+// If two entries that stand for one ball differ, one row of the card quotes them both.
+pub fn both_entries_are_shown(log: Book, one: Entry, other: Entry) -> ProofOnly<Bool> {
+  proved require log.stands(one) and log.stands(other)
+  proved require one.ball == other.ball and one.delivery != other.delivery
+
+  claim result
+
+  card = Scorecard.of(log)
+  rows = card_lines(card)
+  (one_says, other_says) = (side_text(one), side_text(other))
+  proof scorecard.has_a_line(card.lines, one)
+  proof scorecard.has_a_line(card.lines, other)
+  line = card.lines.first_where(line => line.entries.has(one)) else return proof_only(false)
+  prove line.entries.has(other)
+  prove line.is_disputed()
+  dispute = dispute_text(line)
+  prove rows.has(dispute)
+  proof_only(any row in rows { row.contains(one_says) and row.contains(other_says) })
 }
 
 // Some consecutive balls.

@@ -44,6 +44,16 @@ pub spec fn has_each_ball_once(lines: [Line]) -> Bool {
   }
 }
 
+pub proof fn has_a_line(lines: [Line], entry: Entry) {
+  require lines.flat_map(line => line.entries).has(entry)
+
+  claim any line in lines { line.entries.has(entry) }
+
+  if lines.last() is some(last) and not last.entries.has(entry) {
+    has_a_line(lines[..lines.size - 1], entry)
+  }
+}
+
 fn lines_of(entries: [Entry]) -> List<Line> {
   proved require entries.strictly_sorted(book.comes_before)
 
