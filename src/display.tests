@@ -61,3 +61,89 @@ test "the log marks what's undone, and an undo whose target hasn't arrived" {
     B1 ball 2: undo A2 (A2 hasn't arrived)
     """
 }
+
+table Word | text: Str  | runs: Int | legal: Int | wickets: Int {
+  dot      | "0"        | 0         | 1          | 0
+  four     | "4"        | 4         | 1          | 0
+  wide     | "wd"       | 1         | 0          | 0
+  no_ball  | "nb+2"     | 3         | 0          | 0
+  wicket   | "out:Root" | 0         | 1          | 1
+}
+
+// What each scorer wrote for each ball, from ball 1. A record's number is its ball's.
+type Sheets = List<(Word?, Word?)>
+
+fn records_of(sheets: Sheets) -> List<Record> {
+  var records = List<Record>()
+  for at, (by_a, by_b) in sheets {
+    if by_b is some(word) { records.push(entered(b(at + 1), u32(at + 1), word.text)) }
+    if by_a is some(word) { records.push(entered(a(at + 1), u32(at + 1), word.text)) }
+  }
+
+  records
+}
+
+// The rows and the total as a scorer would add them up, with one space between columns.
+fn added_up(sheets: Sheets) -> List<Text> {
+  var rows = List<Text>(), marks = List<Text>()
+  var runs = 0, wickets = 0, overs = 0, legal = 0, runs_before = 0, first = 0
+  last = sheets.find_last_where(sheet => sheet != (none, none))
+  for at, (by_a, by_b) in sheets {
+    word = by_a else by_b else continue
+    if marks.is_empty() { (first, runs_before) = (at, runs) }
+    marks.push(if by_b is none or by_b == word { "{word.text}" } else { "{word.text}?" })
+    runs += word.runs
+    wickets += word.wickets
+    legal += word.legal
+    if legal < 6 and at != last { continue }
+
+    balls = if first == at { "{at + 1}" } else { "{first + 1}-{at + 1}" }
+    rows.push("{overs + 1} {balls} {runs - runs_before} {runs}/{wickets} {marks.join(" ")}")
+    marks.clear()
+    if legal == 6 { (overs, legal) = (overs + 1, 0) }
+  }
+
+  if not rows.is_empty() { rows.insert(0, "Over Balls Runs Score Deliveries") }
+  rows + ["Total: {runs}/{wickets} in {overs}.{legal} overs"]
+}
+
+test "the printed rows and total are what a scorer would add up" (sheets: Sheets) {
+  rows = shown(records_of(sheets)).lines().map(row => row.words().list().join(" "))
+  total_at = rows.find_where(row => row.starts_with("Total")) else panic("no total")
+  expect rows[..=total_at] == added_up(sheets)
+}
+
+// Reads back a row such as "Only A has balls 1-3, 7".
+fn balls_listed(card: Str, heading: Str) -> List<Int> {
+  var balls = List<Int>()
+  for row in card.lines().filter_map(row => row.strip_prefix(heading)) {
+    for span in row.words().list()[1..] {
+      ends = span.trim_suffix(",").split('-').map(end => end.to_int() else panic("not a ball"))
+      for ball in ends[0]..=ends[ends.size - 1] { balls.push(ball) }
+    }
+  }
+
+  balls
+}
+
+test "every disagreement is printed, and nothing else is queried" (sheets: Sheets) {
+  var disputes = List<Text>(), only_a = List<Int>(), only_b = List<Int>(), nobody = List<Int>()
+  for at, sheet in sheets {
+    ball = at + 1
+    match sheet {
+      (some(by_a), some(by_b)) => if by_a != by_b {
+        sides = "A{ball} says {by_a.text}, B{ball} says {by_b.text}"
+        disputes.push("Ball {ball} is disputed: {sides} (counting A{ball})")
+      }
+      (some(_), none) => only_a.push(ball)
+      (none, some(_)) => only_b.push(ball)
+      (none, none) => if sheets[at..].any(later => later != (none, none)) { nobody.push(ball) }
+    }
+  }
+
+  card = shown(records_of(sheets))
+  expect card.lines().filter(row => row.starts_with("Ball ")).join("\n") == disputes.join("\n")
+  expect balls_listed(card, "Only A has") == only_a
+  expect balls_listed(card, "Only B has") == only_b
+  expect balls_listed(card, "Nobody has") == nobody
+}
