@@ -71,6 +71,20 @@ pub fn Book.add(edit self, record: Record) -> ignorable Bool {
   true
 }
 
+// No identity names one record in this book and another in that one.
+pub spec fn Book.agrees_with(self, other: Book) -> Bool {
+  every id, record in @records { not other.records.has(id) or other.records.get(id) == record }
+}
+
+pub spec fn Book.holds(self, record: Record) -> Bool { @records.get(record.id) == record }
+
+// No identity names two of these records.
+pub spec fn has_one_record_per_id(records: [Record]) -> Bool {
+  every one in records {
+    every other in records { one.id != other.id or one == other }
+  }
+}
+
 // Returns whether this is an undo whose target hasn't arrived.
 pub fn Book.awaits_target_of(self, record: Record) -> Bool {
   record.target() is some(target) and not @records.has(target)

@@ -2,6 +2,7 @@
 // It has no disk or network of its own: each step returns an Output for its host to carry out.
 import ./book { Action, Ball, Book, Id, Record, Scorer }
 import ./cricket { Delivery }
+import ./scorecard { Scorecard }
 
 // A record number for each scorer.
 pub data Numbers { a: Int = 0, b: Int = 0 } where a >= 0, b >= 0
@@ -63,7 +64,11 @@ pub spec fn is_summary_of(book: Book, numbers: Numbers) -> Bool {
 pub fn Node.start(scorer: Scorer?, saved: [Record]) -> Node {
   claim every record in saved { result.book.records.has(record.id) }
   claim every _, record in result.book.records { saved.has(record) }
-  claim result.ticks_to_summary == 0
+  claim if book.has_one_record_per_id(saved) {
+    every record in saved { result.book.holds(record) }
+  }
+
+  claim result.scorer == scorer and result.ticks_to_summary == 0
 
   var node = Node {
     scorer,
@@ -202,7 +207,9 @@ pub fn keeps_asking(take node: Node) -> ProofOnly<Bool> {
 pub fn Node.receive(edit self, message: Message) -> Output {
   claim grows_by(old @book, @book, result.saves)
   claim if message is :records(records) {
-    every record in records { @book.records.has(record.id) }
+    (every record in records { @book.records.has(record.id) })
+      and (every record in result.saves { records.has(record) })
+      and result.send is none
   }
 
   claim if message is :summary(theirs) {
@@ -252,6 +259,7 @@ fn Node.beyond(self, theirs: Numbers, scorer: Scorer) -> List<Record> {
 fn Node.keep_all(edit self, records: [Record]) -> List<Record> {
   claim grows_by(old @book, @book, result)
   claim every record in records { @book.records.has(record.id) }
+  claim every record in result { records.has(record) }
 
   var gained = List<Record>()
   for record in records {
@@ -261,17 +269,33 @@ fn Node.keep_all(edit self, records: [Record]) -> List<Record> {
   gained
 }
 
-// One summary and its reply are enough to catch up: whatever the helper holds, the asker then
-// holds. The summary may be an old one, since a book never loses what it has reported.
-pub fn one_exchange_catches_up(
-  take asker: Node,
-  take helper: Node,
-  summary: Numbers,
-) -> ProofOnly<Bool> {
+// One summary and its reply are enough to catch up: the asker then holds every identity that the
+// helper does. If no identity named two records, it holds just the records that either held before.
+// The summary may be an old one, since a book never loses what it has reported.
+pub fn exchange(edit asker: Node, edit helper: Node, summary: Numbers) {
   proved require holds_up_to(asker.book, summary)
+
+  claim helper.book.records == (old helper).book.records
+  claim every id, _ in helper.book.records { asker.book.records.has(id) }
+  claim if (old asker).book.agrees_with(helper.book) {
+    every record: Record {
+      asker.book.holds(record) == ((old asker).book.holds(record) or helper.book.holds(record))
+    }
+  }
+
+  if helper.receive(:summary(summary)).send is some(:reply(reply)) { _ = asker.receive(reply) }
+}
+
+// After an exchange each way, two nodes show the same card.
+pub fn catching_up_gives_one_card(take one: Node, take other: Node) -> Bool {
+  proved require one.book.agrees_with(other.book)
 
   claim result
 
-  if helper.receive(:summary(summary)).send is some(:reply(reply)) { _ = asker.receive(reply) }
-  proof_only(every id, _ in helper.book.records { asker.book.records.has(id) })
+  exchange(edit one, edit other, copy one.unbroken)
+  exchange(edit other, edit one, copy other.unbroken)
+  prove every id: Id { one.book.records.get(id) == other.book.records.get(id) }
+  prove one.book.records == other.book.records
+  proof scorecard.same_records_same_card(one.book, other.book)
+  Scorecard.of(one.book) == Scorecard.of(other.book)
 }
