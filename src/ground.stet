@@ -5,7 +5,7 @@ import ./book { Ball, Book, Id, Record, Scorer }
 import ./cricket { Delivery }
 import ./display
 import ./network { Address, Conditions, Network, Packet, name_of }
-import ./node { Node, Output }
+import ./node { Event, Node, Output }
 
 pub type NodeCount = Int where 2 <= it <= 26
 
@@ -76,20 +76,18 @@ pub fn Ground.book(self, address: Address) -> read Book {
 // Returns the new record's identity, once that's on the disk. If the device crashes first, this
 // fails with Down, and the record may or may not have been saved.
 pub fn Ground.record(edit self, address: Address, ball: Ball, delivery: Delivery) -> Id {
-  edit running = @devices[address].node else fail Down { address }
-  @accept(address, running.record(ball, delivery))
+  @accept(address, :record(ball, delivery))
 }
 
 // Returns and fails as `record` does.
 pub fn Ground.undo(edit self, address: Address, target: Id, replacement: Delivery?) -> Id {
-  edit running = @devices[address].node else fail Down { address }
-  @accept(address, running.undo(target, replacement))
+  @accept(address, :undo(target, replacement))
 }
 
-fn Ground.accept(edit self, address: Address, output: Output) -> Id {
-  @carry_out(address, output, sender: none)
+fn Ground.accept(edit self, address: Address, event: Event) -> Id {
+  saved = @carry_out(address, event, sender: none)
   if not @is_up(address) { fail Down { address } }
-  output.saves[0].id
+  saved[0].id
 }
 
 pub fn Ground.set_connected(edit self, address: Address, is_connected: Bool) {
@@ -100,6 +98,10 @@ pub fn Ground.set_connected(edit self, address: Address, is_connected: Bool) {
 pub fn Ground.crash(edit self, address: Address) {
   if not @is_up(address) { return }
   @devices[address].node = none
+  @note_crash(address)
+}
+
+fn Ground.note_crash(edit self, address: Address) {
   @devices[address].is_about_to_crash = false
   @counts.crashes += 1
   @trace(address, () => "crashes")
@@ -122,10 +124,10 @@ pub fn Ground.restart(edit self, address: Address) {
 }
 
 pub fn Ground.tick(edit self) {
-  for packet in @network.tick() { @deliver(packet) }
+  for packet in take @network.tick() { @deliver(packet) }
   for address in 0..@devices.size {
-    edit running = @devices[address].node else continue
-    @carry_out(address, running.tick(), sender: none)
+    if not @is_up(address) { continue }
+    _ = @carry_out(address, :tick, sender: none) catch _ { panic("a node refused a tick") }
   }
 }
 
@@ -159,37 +161,46 @@ fn Ground.unsettled_pair(self) -> (Address, Address)? {
   none
 }
 
-fn Ground.deliver(edit self, packet: Packet) {
-  if not @is_connected(packet.to) { return }
-  edit running = @devices[packet.to].node else return
-  output = running.receive(packet.message)
-  @counts.early_undos += output.saves.count(record => running.book.awaits_target_of(record))
-  @trace(packet.to, () => "gets {display.message_text(packet.message)} from {name_of(packet.from)}")
-  @carry_out(packet.to, output, sender: packet.from)
+fn Ground.deliver(edit self, take packet: Packet) {
+  Packet { from, to, message } = take packet
+  if not @is_connected(to) or not @is_up(to) { return }
+  @trace(to, () => "gets {display.message_text(message)} from {name_of(from)}")
+  _ = @carry_out(to, :receive(message), sender: from) catch _ { panic("a node refused a message") }
 }
 
-// Saves, and then sends. A crash can come before or after any one of those operations.
-fn Ground.carry_out(edit self, address: Address, output: Output, sender: Address?) {
-  packets = @packets_for(address, output, sender)
+// The node takes one step. Its device saves, and then sends, and a crash can come before or after
+// any one of those operations. Returns the records that were saved.
+fn Ground.carry_out(edit self, address: Address, event: Event, sender: Address?) -> List<Record> {
+  node_count = @devices.size
+  edit device = @devices[address]
+  edit running = device.node else fail Down { address }
+  var output = running.step(event)
+  @counts.early_undos += output.saves.count(record => running.book.awaits_target_of(record))
+
+  packets = packets_for(output, address, sender, node_count)
   operations = output.saves.size + packets.size
-  is_crashing = @devices[address].is_about_to_crash and not output.saves.is_empty()
+  is_crashing = device.is_about_to_crash and not output.saves.is_empty()
   finished = if is_crashing { @rng.between(0, operations) } else { operations }
 
-  saved = output.saves.first_items(finished)
-  @devices[address].disk.extend(saved)
+  var saved = take output.saves
+  saved.truncate(finished)
+  device.disk.extend(saved)
+  if is_crashing { device.node = none }
+
   for record in saved { @trace(address, () => "saves {display.record_text(record)}") }
   for packet in packets.first_items(finished - saved.size) { @send(packet) }
-  if is_crashing { @crash(address) }
+  if is_crashing { @note_crash(address) }
+  saved
 }
 
-fn Ground.packets_for(self, from: Address, output: Output, sender: Address?) -> List<Packet> {
+fn packets_for(output: Output, from: Address, sender: Address?, node_count: Int) -> List<Packet> {
   var packets = List<Packet>()
   match output.send {
     none => {}
     some(:reply(message)) => {
       packets.push(Packet { from, to: sender else panic("a reply to nobody"), message })
     }
-    some(:to_all(message)) => for to in 0..@devices.size {
+    some(:to_all(message)) => for to in 0..node_count {
       if to != from { packets.push(Packet { from, to, message }) }
     }
   }

@@ -45,7 +45,7 @@ pub type Node {
   claim is_summary_of(@book, @unbroken)
   claim @ticks_to_summary < 5
   // Only a tick moves the next summary, so no amount of other work can put it off.
-  claim every method except [tick] { @ticks_to_summary == old @ticks_to_summary }
+  claim every method except [tick, step] { @ticks_to_summary == old @ticks_to_summary }
   claim every id, _ in @book.records { id.number <= @highest.get(id.scorer) }
 
 pub spec fn holds_up_to(book: Book, numbers: Numbers) -> Bool {
@@ -267,6 +267,18 @@ fn Node.keep_all(edit self, records: [Record]) -> List<Record> {
   }
 
   gained
+}
+
+// Everything that can happen to a running node.
+pub type Event = record(Ball, Delivery) | undo(Id, Delivery?) | receive(Message) | tick
+
+pub fn Node.step(edit self, event: Event) -> Output {
+  match event {
+    :record(ball, delivery) => @record(ball, delivery)
+    :undo(target, replacement) => @undo(target, replacement)
+    :receive(message) => @receive(message)
+    :tick => @tick()
+  }
 }
 
 // One summary and its reply are enough to catch up: the asker then holds every identity that the
