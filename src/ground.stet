@@ -5,7 +5,7 @@ import ./book { Ball, Book, Id, Record, Scorer }
 import ./cricket { Delivery }
 import ./display
 import ./network { Address, Conditions, Network, Packet, name_of }
-import ./node { Event, Node, Output }
+import ./node { Event, Message, Node, Output }
 
 pub type NodeCount = Int where 2 <= it <= 26
 
@@ -49,6 +49,44 @@ pub type Ground {
   pub readonly patience: Int,  // The most ticks that nodes may take to catch up.
   pub readonly counts: Counts,
 }
+  claim @devices.size >= 2
+  claim every address, device in @devices { device.is_sound(address) }
+  // Nothing leaves a scorer's device until it's on that device's disk.
+  claim every device in @devices {
+    every record in device.disk { author_has(@devices, record) }
+  }
+  claim every record: Record {
+    if @network.carries(record) { author_has(@devices, record) }
+  }
+  // No disk ever loses a record.
+  claim every method { keeps_disks(old @devices, @devices) }
+
+// Its disk has one record for each identity, and a running node holds just what's on its disk.
+spec fn Device.is_sound(self, address: Int) -> Bool {
+  book.has_one_record_per_id(@disk)
+    and if @node is some(running) {
+      (running.scorer is none or running.scorer is some(scorer) and Int(scorer) == address)
+        and every record: Record { running.book.holds(record) == @disk.has(record) }
+    } else {
+      true
+    }
+}
+
+spec fn author_has(devices: [Device], record: Record) -> Bool {
+  devices.get(Int(record.id.scorer)) is some(author) and author.disk.has(record)
+}
+
+spec fn keeps_disks(before: [Device], after: [Device]) -> Bool {
+  after.size == before.size and every address, device in before {
+    every record in device.disk { after[address].disk.has(record) }
+  }
+}
+
+spec fn is_safe_to_send(devices: [Device], message: Message) -> Bool {
+  every record: Record {
+    if message.carries(record) { author_has(devices, record) }
+  }
+}
 
 pub fn scorer_at(address: Address) -> Scorer? { Scorer.all.get(address) }
 
@@ -85,6 +123,8 @@ pub fn Ground.undo(edit self, address: Address, target: Id, replacement: Deliver
 }
 
 fn Ground.accept(edit self, address: Address, event: Event) -> Id {
+  proved require event is not :receive(_)
+
   saved = @carry_out(address, event, sender: none)
   if not @is_up(address) { fail Down { address } }
   saved[0].id
@@ -162,6 +202,8 @@ fn Ground.unsettled_pair(self) -> (Address, Address)? {
 }
 
 fn Ground.deliver(edit self, take packet: Packet) {
+  proved require is_safe_to_send(@devices, packet.message)
+
   Packet { from, to, message } = take packet
   if not @is_connected(to) or not @is_up(to) { return }
   @trace(to, () => "gets {display.message_text(message)} from {name_of(from)}")
@@ -171,6 +213,8 @@ fn Ground.deliver(edit self, take packet: Packet) {
 // The node takes one step. Its device saves, and then sends, and a crash can come before or after
 // any one of those operations. Returns the records that were saved.
 fn Ground.carry_out(edit self, address: Address, event: Event, sender: Address?) -> List<Record> {
+  proved require if event is :receive(message) { is_safe_to_send(@devices, message) }
+
   node_count = @devices.size
   edit device = @devices[address]
   edit running = device.node else fail Down { address }
@@ -194,6 +238,12 @@ fn Ground.carry_out(edit self, address: Address, event: Event, sender: Address?)
 }
 
 fn packets_for(output: Output, from: Address, sender: Address?, node_count: Int) -> List<Packet> {
+  claim every packet in result {
+    every record: Record {
+      if packet.message.carries(record) { output.sends(record) }
+    }
+  }
+
   var packets = List<Packet>()
   match output.send {
     none => {}
@@ -209,6 +259,10 @@ fn packets_for(output: Output, from: Address, sender: Address?, node_count: Int)
 }
 
 fn Ground.send(edit self, packet: Packet) {
+  proved require is_safe_to_send(@devices, packet.message)
+
+  claim identical(@devices, old @devices)
+
   if not @is_connected(packet.from) or not @is_connected(packet.to) { return }
 
   fate = @network.send(packet)

@@ -1,5 +1,6 @@
 // A simulated network that loses, delays and repeats messages. A seed decides all that it does.
 import random
+import ./book { Record }
 import ./node { Message, ticks_between_summaries }
 
 // Nodes are named by letter, and 0 is A.
@@ -44,12 +45,25 @@ pub type Network {
   arrivals: Map<Int, List<Packet>>,  // By tick.
 }
 
+// The record is in a message that's on its way.
+pub spec fn Network.carries(self, record: Record) -> Bool {
+  any _, packets in @arrivals {
+    any packet in packets { packet.message.carries(record) }
+  }
+}
+
 pub fn Network.new(conditions: Conditions, take rng: random.Rng) -> Network {
+  claim every record: Record { not result.carries(record) }
+
   Network { conditions, rng, now: 0, arrivals: Map() }
 }
 
 // Each copy has a delay of its own, so messages overtake each other.
 pub fn Network.send(edit self, packet: Packet) -> Fate {
+  claim every record: Record {
+    if @carries(record) { (old self).carries(record) or packet.message.carries(record) }
+  }
+
   if happens(edit @rng, @conditions.loss) { return :lost }
 
   fate: Fate = if happens(edit @rng, @conditions.repeat) { :repeated } else { :sent }
@@ -63,6 +77,16 @@ pub fn Network.send(edit self, packet: Packet) -> Fate {
 
 // Moves on by one tick, and returns the packets that arrive then.
 pub fn Network.tick(edit self) -> List<Packet> {
+  claim every record: Record {
+    if @carries(record) { (old self).carries(record) }
+  }
+
+  claim every packet in result {
+    every record: Record {
+      if packet.message.carries(record) { (old self).carries(record) }
+    }
+  }
+
   @now += 1
   @arrivals.swap_remove(@now) else []
 }

@@ -25,6 +25,10 @@ pub type Message =
   | records(List<Record>)
   | summary(Numbers)  // "I hold every record up to these. Send me whatever you have beyond them."
 
+pub spec fn Message.carries(self, record: Record) -> Bool {
+  self is :records(records) and records.has(record)
+}
+
 pub type Send = to_all(Message) | reply(Message)
 
 pub const ticks_between_summaries = 5
@@ -32,6 +36,10 @@ pub const ticks_between_summaries = 5
 // The host has to finish saving before it sends. Otherwise a scorer's device could crash, forget a
 // record that others hold, and give its identity to another.
 pub data Output { saves: List<Record> = [], send: Send? = none }
+
+pub spec fn Output.sends(self, record: Record) -> Bool {
+  @send is some(:to_all(message) | :reply(message)) and message.carries(record)
+}
 
 pub type Refusal = not_a_scorer | not_held(Id) | nothing_to_undo(Id)
 
@@ -44,6 +52,7 @@ pub type Node {
 }
   claim is_summary_of(@book, @unbroken)
   claim @ticks_to_summary < 5
+  claim every method { @scorer == old @scorer }
   // Only a tick moves the next summary, so no amount of other work can put it off.
   claim every method except [tick, step] { @ticks_to_summary == old @ticks_to_summary }
   claim every id, _ in @book.records { id.number <= @highest.get(id.scorer) }
@@ -84,7 +93,6 @@ pub fn Node.start(scorer: Scorer?, saved: [Record]) -> Node {
 
 // Returns whether the record is new to this node.
 fn Node.keep(edit self, record: Record) -> Bool {
-  claim @scorer == old @scorer
   claim result == not (old @book).records.has(record.id)
   claim every id: Id {
     @book.records.get(id)
@@ -212,6 +220,8 @@ pub fn Node.receive(edit self, message: Message) -> Output {
       and result.send is none
   }
 
+  claim result.send is not some(:to_all(_))
+
   claim if message is :summary(theirs) {
     result.saves.is_empty() and every record: Record {
       replies_with(result, record) == is_beyond(@book, theirs, record)
@@ -273,6 +283,20 @@ fn Node.keep_all(edit self, records: [Record]) -> List<Record> {
 pub type Event = record(Ball, Delivery) | undo(Id, Delivery?) | receive(Message) | tick
 
 pub fn Node.step(edit self, event: Event) -> Output {
+  claim if succeeds { grows_by(old @book, @book, result.saves) } else { identical(self, old self) }
+  claim event is :tick or @ticks_to_summary == old @ticks_to_summary
+
+  // A node only gains a record by being sent it or by writing it, and only sends what it holds.
+  claim if succeeds {
+    every record in result.saves {
+      if event is :receive(message) { message.carries(record) } else { record.id.scorer == @scorer }
+    }
+  }
+
+  claim if succeeds {
+    every record: Record { not result.sends(record) or @book.holds(record) }
+  }
+
   match event {
     :record(ball, delivery) => @record(ball, delivery)
     :undo(target, replacement) => @undo(target, replacement)
