@@ -5,7 +5,7 @@ import ./book { Ball, Book, Id, Record, Scorer }
 import ./cricket { Delivery }
 import ./display
 import ./network { Address, Conditions, Network, Packet, name_of }
-import ./node { Event, Message, Node, Output }
+import ./node { Event, Message, Node, Output, undoing }
 
 pub type NodeCount = Int where 2 <= it <= 26
 
@@ -65,7 +65,7 @@ pub type Ground {
 spec fn Device.is_sound(self, address: Int) -> Bool {
   book.has_one_record_per_id(@disk)
     and if @node is some(running) {
-      (running.scorer is none or running.scorer is some(scorer) and Int(scorer) == address)
+      running.scorer == Scorer.all.get(address)
         and every record: Record { running.book.holds(record) == @disk.has(record) }
     } else {
       true
@@ -106,19 +106,83 @@ pub fn Ground.now(self) -> Int { @network.now }
 pub fn Ground.is_up(self, address: Address) -> Bool { @devices[address].node is not none }
 pub fn Ground.is_connected(self, address: Address) -> Bool { @devices[address].is_connected }
 
+pub spec fn Ground.has_saved(self, address: Int, record: Record) -> Bool {
+  @devices.get(address) is some(device) and device.disk.has(record)
+}
+
+// A node that's up, whether or not it has ever crashed, holds just what its device has saved.
 pub fn Ground.book(self, address: Address) -> read Book {
+  claim succeeds == @is_up(address)
+  claim if succeeds {
+    every record: Record { result.holds(record) == @has_saved(address, record) }
+  }
+
   some(running) = @devices[address].node else fail Down { address }
   running.book
+}
+
+// Whatever has happened at a ground, no identity names two records, on one device or on two.
+pub proof fn one_record_per_identity(
+  at: Ground,
+  here: Int,
+  there: Int,
+  one: Record,
+  other: Record,
+) {
+  require at.has_saved(here, one) and at.has_saved(there, other) and one.id == other.id
+
+  claim one == other
+}
+
+// The record is on the device's disk, under an identity that no device had before.
+pub spec fn accepts(before: Ground, after: Ground, address: Int, record: Record) -> Bool {
+  after.has_saved(address, record) and every device in before.devices {
+    every earlier in device.disk { earlier.id != record.id }
+  }
+}
+
+// The device is a scorer's, is running, and isn't set to crash.
+pub spec fn Ground.can_write(self, address: Int) -> Bool {
+  address < 2
+    and @devices.get(address) is some(device)
+    and device.node is not none
+    and not device.is_about_to_crash
 }
 
 // Returns the new record's identity, once that's on the disk. If the device crashes first, this
 // fails with Down, and the record may or may not have been saved.
 pub fn Ground.record(edit self, address: Address, ball: Ball, delivery: Delivery) -> Id {
+  claim if (old self).can_write(address) { succeeds }
+  claim if succeeds {
+    accepts(old self, self, address, Record { id: result, ball, action: :enter(delivery) })
+  }
+
   @accept(address, :record(ball, delivery))
 }
 
 // Returns and fails as `record` does.
 pub fn Ground.undo(edit self, address: Address, target: Id, replacement: Delivery?) -> Id {
+  claim every held: Record {
+    if held.id == target and (old self).has_saved(address, held) {
+      (succeeds or held.action is :undo(_) or not (old self).can_write(address))
+        and if succeeds {
+          accepts(old self, self, address, Record {
+            id: result,
+            ball: held.ball,
+            action: undoing(target, replacement),
+          })
+        } else {
+          true
+        }
+    }
+  }
+
+  prove if @devices.get(address) is some(device) and device.node is some(running) {
+    every held: Record {
+      if held.id == target and @has_saved(address, held) { running.book.holds(held) }
+    }
+  }
+
   @accept(address, :undo(target, replacement))
 }
 
@@ -154,6 +218,8 @@ pub fn Ground.crash_during_save(edit self, address: Address) {
 
 // A node that's running is stopped first.
 pub fn Ground.restart(edit self, address: Address) {
+  claim @is_up(address)
+
   edit device = @devices[address]
   device.node = Node.start(scorer_at(address), device.disk)
   device.is_about_to_crash = false

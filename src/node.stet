@@ -159,6 +159,10 @@ pub fn Node.record(edit self, ball: Ball, delivery: Delivery) -> Output {
   @write(ball, :enter(delivery))
 }
 
+pub spec fn undoing(target: Id, replacement: Delivery?) -> Action {
+  if replacement is some(delivery) { :replace(target, delivery) } else { :undo(target) }
+}
+
 // A scorer may undo either scorer's entry, even one that's undone already. But it has to be on this
 // device, or a mistyped identity would lie in wait for a record that hasn't been written yet.
 pub fn Node.undo(edit self, target: Id, replacement: Delivery?) -> Output {
@@ -166,13 +170,7 @@ pub fn Node.undo(edit self, target: Id, replacement: Delivery?) -> Output {
     == (old @scorer is not none and (old @book).records.get(target)?.entry() is not none)
   claim if fails { identical(self, old self) }
   claim if succeeds and (old @book).records.get(target) is some(held) {
-    writes(
-      old self,
-      self,
-      result,
-      held.ball,
-      if replacement is some(delivery) { :replace(target, delivery) } else { :undo(target) },
-    )
+    writes(old self, self, result, held.ball, undoing(target, replacement))
   }
 
   if @scorer is none { fail Refusal.not_a_scorer }
