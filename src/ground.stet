@@ -237,8 +237,36 @@ pub fn Ground.tick(edit self) {
   }
 }
 
+// Whatever has happened at a ground, any two nodes that are up are one exchange each way from
+// showing the same card.
+pub fn any_two_can_catch_up(at: Ground, here: Address, there: Address) -> Bool {
+  claim result
+
+  some(one) = at.devices[here].node else return true
+  some(other) = at.devices[there].node else return true
+  prove every _, record in one.book.records { at.has_saved(here, record) }
+  prove every _, record in other.book.records { at.has_saved(there, record) }
+  node.catching_up_gives_one_card(one, other)
+}
+
+// The nodes that are up and connected all hold the same records.
+pub spec fn Ground.is_settled(self) -> Bool {
+  every one in @devices {
+    every other in @devices {
+      if one.is_connected
+          and other.is_connected
+          and one.node is some(ours)
+          and other.node is some(theirs) {
+        ours.book.records == theirs.book.records
+      }
+    }
+  }
+}
+
 // Runs until the nodes that are up and connected hold the same records. The faults go on meanwhile.
 pub fn Ground.settle(edit self) {
+  claim succeeds == @is_settled()
+
   var waited = 0
   while @unsettled_pair() is some((one, other)) {
     if waited >= @patience {
@@ -253,8 +281,23 @@ pub fn Ground.settle(edit self) {
 
 // Finds two nodes that are up and connected, and hold different records.
 fn Ground.unsettled_pair(self) -> (Address, Address)? {
+  claim (result is none) == @is_settled()
+
   var first: (Address, read Book)? = none
   for address, device in @devices {
+    invariant if first is some((first_address, book)) {
+      first_address < address
+        and @devices[first_address].is_connected
+        and @devices[first_address].node is some(ours)
+        and identical(ours.book, book)
+    }
+
+    invariant every earlier in @devices[..address] {
+      if earlier.is_connected and earlier.node is some(theirs) {
+        first is some((_, book)) and book.records == theirs.book.records
+      }
+    }
+
     some(running) = device.node else continue
     if not device.is_connected { continue }
     if first is some((first_address, book)) {
