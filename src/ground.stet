@@ -164,16 +164,17 @@ pub fn Ground.record(edit self, address: Address, ball: Ball, delivery: Delivery
 pub fn Ground.undo(edit self, address: Address, target: Id, replacement: Delivery?) -> Id {
   claim every held: Record {
     if held.id == target and (old self).has_saved(address, held) {
-      (succeeds or held.action is :undo(_) or not (old self).can_write(address))
-        and if succeeds {
-          accepts(old self, self, address, Record {
-            id: result,
-            ball: held.ball,
-            action: undoing(target, replacement),
-          })
-        } else {
-          true
-        }
+      if (old self).can_write(address) and held.action is not :undo(_) { succeeds }
+    }
+  }
+
+  claim every held: Record {
+    if succeeds and held.id == target and (old self).has_saved(address, held) {
+      accepts(old self, self, address, Record {
+        id: result,
+        ball: held.ball,
+        action: undoing(target, replacement),
+      })
     }
   }
 
