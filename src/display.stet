@@ -82,7 +82,6 @@ pub fn both_entries_are_shown(log: Book, one: Entry, other: Entry) -> ProofOnly<
   proof scorecard.has_a_line(card.lines, other)
   line = card.lines.first_where(line => line.entries.has(one)) else return proof_only(false)
   prove line.entries.has(other)
-  prove line.is_disputed()
   dispute = dispute_text(line)
   prove rows.has(dispute)
   proof_only(any row in rows { row.contains(one_says) and row.contains(other_says) })

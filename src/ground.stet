@@ -136,8 +136,12 @@ pub proof fn one_record_per_identity(
 
 // The record is on the device's disk, under an identity that no device had before.
 pub spec fn accepts(before: Ground, after: Ground, address: Int, record: Record) -> Bool {
-  after.has_saved(address, record) and every device in before.devices {
-    every earlier in device.disk { earlier.id != record.id }
+  after.has_saved(address, record) and is_unused(before.devices, record.id)
+}
+
+spec fn is_unused(devices: [Device], id: Id) -> Bool {
+  every device in devices {
+    every record in device.disk { record.id != id }
   }
 }
 
@@ -147,6 +151,15 @@ pub spec fn Ground.can_write(self, address: Int) -> Bool {
     and @devices.get(address) is some(device)
     and device.node is not none
     and not device.is_about_to_crash
+}
+
+// It also holds the target, which is an entry.
+pub spec fn Ground.can_undo(self, address: Int, target: Id) -> Bool {
+  @can_write(address)
+    and @devices.get(address) is some(device)
+    and device.node is some(running)
+    and running.book.records.get(target) is some(held)
+    and held.action is not :undo(_)
 }
 
 // Returns the new record's identity, once that's on the disk. If the device crashes first, this
@@ -162,12 +175,7 @@ pub fn Ground.record(edit self, address: Address, ball: Ball, delivery: Delivery
 
 // Returns and fails as `record` does.
 pub fn Ground.undo(edit self, address: Address, target: Id, replacement: Delivery?) -> Id {
-  claim every held: Record {
-    if held.id == target and (old self).has_saved(address, held) {
-      if (old self).can_write(address) and held.action is not :undo(_) { succeeds }
-    }
-  }
-
+  claim if (old self).can_undo(address, target) { succeeds }
   claim every held: Record {
     if succeeds and held.id == target and (old self).has_saved(address, held) {
       accepts(old self, self, address, Record {
@@ -178,9 +186,12 @@ pub fn Ground.undo(edit self, address: Address, target: Id, replacement: Deliver
     }
   }
 
+  // The node undoes what it holds, which is what's on its disk.
   prove if @devices.get(address) is some(device) and device.node is some(running) {
     every held: Record {
-      if held.id == target and @has_saved(address, held) { running.book.holds(held) }
+      if held.id == target and @has_saved(address, held) {
+        running.book.records.get(target) == held
+      }
     }
   }
 
@@ -189,6 +200,8 @@ pub fn Ground.undo(edit self, address: Address, target: Id, replacement: Deliver
 
 fn Ground.accept(edit self, address: Address, event: Event) -> Id {
   proved require event is not :receive(_)
+
+  claim if succeeds { is_unused(old @devices, result) }
 
   saved = @carry_out(address, event, sender: none)
   if not @is_up(address) { fail Down { address } }
@@ -245,6 +258,8 @@ pub fn any_two_can_catch_up(at: Ground, here: Address, there: Address) -> Bool {
 
   some(one) = at.devices[here].node else return true
   some(other) = at.devices[there].node else return true
+
+  // The two books agree, since they hold only saved records, and those match their authors' disks.
   prove every _, record in one.book.records { at.has_saved(here, record) }
   prove every _, record in other.book.records { at.has_saved(there, record) }
   node.catching_up_gives_one_card(one, other)
@@ -325,10 +340,24 @@ fn Ground.deliver(edit self, take packet: Packet) {
 fn Ground.carry_out(edit self, address: Address, event: Event, sender: Address?) -> List<Record> {
   proved require if event is :receive(message) { is_safe_to_send(@devices, message) }
 
+  claim if succeeds and event is not :receive(_) {
+    every record in result { is_unused(old @devices, record.id) }
+  }
+
+  claim if succeeds {
+    every record in result { @has_saved(address, record) }
+  }
+
   node_count = @devices.size
   edit device = @devices[address]
   edit running = device.node else fail Down { address }
   var output = running.step(event)
+  prove if event is not :receive(_) {
+    every record in output.saves {
+      Int(record.id.scorer) == address and every earlier in device.disk { earlier.id != record.id }
+    }
+  }
+
   @counts.early_undos += output.saves.count(record => running.book.awaits_target_of(record))
 
   packets = packets_for(output, address, sender, node_count)
