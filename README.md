@@ -52,24 +52,48 @@ comment. A script's network is perfect unless you give `--loss`, `--repeat` or `
   they reply with all that they have beyond that. That's how it catches up after any fault.
 
 ## What's proved
+**The card**
 - Two nodes that hold the same records, in any order, work out the same overs, totals and disputes.
 - The entries on a card are exactly those whose record is held and is named by no undo that's held,
   however many undos name it and whichever came first.
-- Each ball has one line on the card, with all of its entries. The runs and wickets are those of one
-  entry from each line, plus a run for each wide or no-ball.
-- A ball is marked as disputed exactly when two of its entries differ.
+- Each ball has one line on the card, with all of its entries. One of them counts: A's latest, or
+  else B's latest. The runs and wickets are those that count, plus a run for each wide or no-ball.
 - Every over ends on its sixth legal delivery, except that the last may be unfinished.
-- No step of a running node drops or changes a record, and each record that it gains is handed over
-  to be saved. A restarted node holds every identity on its disk, and a new record's identity is one
-  that its node doesn't hold.
-- After one summary and its reply, the node that asked holds every identity that the other does.
+- An over's runs are those of its own balls, its score adds up the overs so far, and the last over's
+  score is the total. The overs figure is the number of finished overs, and the legal balls after
+  them. The proof stops at these numbers, short of printing them.
+- A ball is disputed exactly when two of its entries differ, and then one row of the card's text
+  quotes them both. The proof stops at that row: the words for each entry, and printing the row, are
+  only tested.
+
+**Crashes.** These hold at the simulated ground (src/ground.stet) after any mix of steps, lost and
+repeated messages, and crashes, even partway through a step. Its disks write whole records in
+order, and keep them. Any other host has to save before it sends, as this one does.
+- A scorer's device that's running, and doesn't crash meanwhile, accepts any delivery, and an undo
+  of any entry that it holds. What it accepts is on its disk, under an identity that no device had.
+- No disk loses a record, and a running node, restarted or not, holds just what's on its disk.
+- A record is on its author's disk before it's in any message or on any other disk.
+- No identity names two records, on one device or on two.
+
+**Catching up**
+- A node asks for what it lacks at its first tick and at every fifth after that, whatever else it
+  does. Its summary says exactly how far it holds each scorer's records without a gap.
+- After one summary and its reply, the node that asked holds just the records that either held,
+  given that no identity names two records.
+- So any two running nodes at the ground show the same card after one exchange each way. The proof
+  hands those messages straight from one node to the other.
+
+## What's checked as it runs
+- `settle` only succeeds once the nodes that are up and connected hold the same records. If they
+  still don't after far longer than the network could explain, the run ends with 1.
+- `simulate` (src/audit.stet) also ends with 1 unless each record's author holds it too, every node
+  has every accepted record unchanged and the same card, and the corrected card is what was bowled.
+
+The tests make each of these checks fail, by giving it bad books or too little time.
 
 ## What's only tested
-- That records reach the disk before they're sent, so that a crash, even partway through a step,
-  loses no accepted record and reuses no identity.
-- That nodes keep asking, and so all end up with every record on a bad network.
-- Which entry counts during a dispute, the printed text of cards and logs, the lists of balls that
-  one scorer or nobody has, reading scripts, and the simulator itself.
-
-Each run of `simulate` also checks that every node has every accepted record and the same card, and
-that the card, once corrected, is what was bowled.
+- That the ground ticks each node and gets its messages to the right nodes, so that exchanges do
+  happen on a bad network, and all nodes end up with every record.
+- The printed text of cards and logs, that only disputed balls are listed as disputed, and the lists
+  of balls that one scorer or nobody has.
+- Reading scripts and options, the network's odds, and the simulated innings and scorers.
