@@ -21,6 +21,12 @@ test "comments and blank lines are skipped, but counted" {
     == [Step { line_number: 3, command: :settle }]
 }
 
+test "a comment needs no space before it" {
+  expect commands("A records 1: out:Root# 2") == [:record(0, [(1, delivery("out:Root"))])]
+  expect commands("A records 1: out:Root#bowled") == [:record(0, [(1, delivery("out:Root"))])]
+  expect commands("A records 1: 4# boundary") == [:record(0, [(1, delivery("4"))])]
+}
+
 test "a mistake is reported with its line" {
   expect complaint("settle\nbowl") == "2: expected a command, but found 'bowl'"
   expect complaint("show D") == "1: expected a node from A to C, but found 'D'"
