@@ -27,6 +27,24 @@ test "a comment needs no space before it" {
   expect commands("A records 1: 4# boundary") == [:record(0, [(1, delivery("4"))])]
 }
 
+test "no comment changes what its line means, or why it's refused" (remark: Text) {
+  line = each(
+    "",
+    "A records 1: 4",
+    "A records 1: 0 nb+1+out:Root",
+    "A records 1:",
+    "B undoes A2",
+    "B undoes A2: out:Root",
+    "crash C",
+    "wait 12",
+    "settle",
+  )
+
+  commented = line + each("#", " #") + remark.replace("\n", " ")
+  expect complaint(commented) == complaint(line)
+  if complaint(line) == "no complaint" { expect commands(commented) == commands(line) }
+}
+
 test "a mistake is reported with its line" {
   expect complaint("settle\nbowl") == "2: expected a command, but found 'bowl'"
   expect complaint("show D") == "1: expected a node from A to C, but found 'D'"
