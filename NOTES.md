@@ -29,7 +29,8 @@
   a dispute A's latest entry counts, or B's latest if A has none.
 - A ball that nobody has is left out of the overs, so they're counted from the balls that are there.
 - A wide or a no-ball is worth one run, plus any that were scored. Byes and leg byes are just runs.
-- Batters' names are one word, and are compared exactly. Any delivery may have one dismissal.
+- Batters' names are one word with no `+` or `#`, and are compared exactly. Any delivery may have
+  one dismissal.
 - Ball numbers and a delivery's runs go up to 4,294,967,295.
 - A script is checked before any of it is played, and stops at the first step that a device refuses.
 - Restarting a node that's running stops it first. Crashing one that's down does nothing.

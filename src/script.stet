@@ -24,7 +24,8 @@ type Invalid { message: Text }
 pub fn parse(text: Str, node_count: Int) -> List<Step> {
   var steps = List<Step>()
   for at, line in text.lines() {
-    words = without_comment(line.words().list())
+    (before_comment, _) = line.cut('#')
+    words = before_comment.words().list()
     if words.is_empty() { continue }
 
     line_number = at + 1
@@ -36,10 +37,6 @@ pub fn parse(text: Str, node_count: Int) -> List<Step> {
   }
 
   steps
-}
-
-fn without_comment(words: [Str]) -> [Str] {
-  words[..words.find_where(word => word.starts_with("#")) else words.size]
 }
 
 fn parse_command(words: [Str], node_count: Int) -> Command {
