@@ -290,9 +290,17 @@ pub fn Ground.settle(edit self) {
       fail Violation { message: "{names} still hold different records after {waited} ticks" }
     }
 
-    @tick()
-    waited += 1
+    // Comparing books is slow, and its answer stands until a node saves a record or crashes.
+    changes = @saves_and_crashes()
+    while waited < @patience and @saves_and_crashes() == changes {
+      @tick()
+      waited += 1
+    }
   }
+}
+
+fn Ground.saves_and_crashes(self) -> Int {
+  @devices.sum(device => device.disk.size) + @counts.crashes
 }
 
 // Finds two nodes that are up and connected, and hold different records.

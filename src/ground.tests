@@ -142,3 +142,25 @@ test "whatever fails, no accepted record is lost or changed, and all nodes end w
     expect Scorecard.of(held) == Scorecard.of(ground.book(0))
   }
 }
+
+test "settling stops at the first tick at which the nodes agree" (
+  seed: u64,
+  loss: Bad,
+  steps: List<Step>,
+) {
+  var ground = Ground.new(Setup { seed, conditions: Conditions { loss, max_delay: 6 } })
+  for step in steps { _ = ground.take_step(step) }
+
+  var watched = copy ground
+  ground.settle()
+  while watched.unsettled_pair() is not none { watched.tick() }
+  expect ground.now() == watched.now()
+}
+
+test "settling stops when the node that's behind crashes, even if it has saved nothing" {
+  var ground = Ground.new(Setup { seed: u64(each(0..10)), nodes: 2 })
+  ground.crash_during_save(1)
+  _ = ground.record(0, 1, delivery("4"))
+  ground.settle()
+  expect ground.now() == 1 and not ground.is_up(1)
+}
