@@ -45,8 +45,13 @@ pub fn common_card(books: [read Book]) -> Scorecard {
   card
 }
 
+// The card has every ball, and each entry on it is right, including those that don't count.
 pub fn check_card_is(card: Scorecard, bowled: [Delivery]) {
-  if card.lines.map(line => copy line.counted()) != bowled {
+  is_right = card.lines.size == bowled.size and card.lines.all(line => {
+    line.entries.all(entry => bowled.get(entry.ball - 1) == entry.delivery)
+  })
+
+  if not is_right {
     fail Violation { message: "the corrected card isn't what was bowled" }
   }
 }

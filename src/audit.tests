@@ -52,3 +52,18 @@ test "a card with a wrong, missing or extra ball isn't what was bowled" {
     message: "the corrected card isn't what was bowled",
   }
 }
+
+test "a card isn't what was bowled while a wrong entry stands, even one that doesn't count" {
+  wrong = each(entered(b(1), 1, "6"), entered(a(1), 1, "6"))
+  card = Scorecard.of(book_of([entered(a(2), 1, "4"), wrong]))
+  expect check_card_is(card, [delivery("4")]) fails Violation {
+    message: "the corrected card isn't what was bowled",
+  }
+}
+
+test "a card isn't what was bowled if its deliveries are on the wrong balls" {
+  card = Scorecard.of(book_of([entered(a(1), 1, "4"), entered(a(2), 3, "wd")]))
+  expect check_card_is(card, [delivery("4"), delivery("wd")]) fails Violation {
+    message: "the corrected card isn't what was bowled",
+  }
+}
