@@ -186,16 +186,22 @@ pub fn Node.undo(edit self, target: Id, replacement: Delivery?) -> Output {
 // and regularly after that, which repairs a lost message, a disconnection and a crash in the same
 // way.
 pub fn Node.tick(edit self) -> Output {
-  claim identical(@book, old @book) and result.saves.is_empty()
-  claim if old @ticks_to_summary == 0 {
-    asks(@book, result) and @ticks_to_summary == 4
-  } else {
-    result.send is none and @ticks_to_summary == old @ticks_to_summary - 1
-  }
+  claim ticks(old self, self, result)
 
   is_due = @ticks_to_summary == 0
   @ticks_to_summary = if is_due { ticks_between_summaries - 1 } else { @ticks_to_summary - 1 }
   if is_due { Output { send: :to_all(:summary(@unbroken)) } } else { Output {} }
+}
+
+// A tick changes no record, and either sends a summary or brings the next one nearer.
+pub spec fn ticks(before: Node, after: Node, output: Output) -> Bool {
+  identical(after.book, before.book)
+    and output.saves.is_empty()
+    and if before.ticks_to_summary == 0 {
+      asks(after.book, output) and after.ticks_to_summary == 4
+    } else {
+      output.send is none and after.ticks_to_summary == before.ticks_to_summary - 1
+    }
 }
 
 pub spec fn asks(book: Book, output: Output) -> Bool {
@@ -212,25 +218,26 @@ pub fn keeps_asking(take node: Node) -> ProofOnly<Bool> {
 
 pub fn Node.receive(edit self, message: Message) -> Output {
   claim grows_by(old @book, @book, result.saves)
-  claim if message is :records(records) {
-    (every record in records { @book.records.has(record.id) })
-      and (every record in result.saves { records.has(record) })
-      and result.send is none
-  }
-
+  claim handles(@book, message, result)
   claim result.send is not some(:to_all(_))
-
-  claim if message is :summary(theirs) {
-    result.saves.is_empty() and every record: Record {
-      replies_with(result, record) == is_beyond(@book, theirs, record)
-    }
-  }
 
   match message {
     :records(records) => Output { saves: @keep_all(records) }
     :summary(theirs) => {
       wanted = @beyond(theirs, :a) + @beyond(theirs, :b)
       if wanted.is_empty() { Output {} } else { Output { send: :reply(:records(wanted)) } }
+    }
+  }
+}
+
+// The book now has the records that came, or the reply has just those that the summary asked for.
+pub spec fn handles(book: Book, message: Message, output: Output) -> Bool {
+  match message {
+    :records(records) => (every record in records { book.records.has(record.id) })
+      and (every record in output.saves { records.has(record) })
+      and output.send is none
+    :summary(theirs) => output.saves.is_empty() and every record: Record {
+      replies_with(output, record) == is_beyond(book, theirs, record)
     }
   }
 }
@@ -283,6 +290,10 @@ pub type Event = record(Ball, Delivery) | undo(Id, Delivery?) | receive(Message)
 pub fn Node.step(edit self, event: Event) -> Output {
   claim if succeeds { grows_by(old @book, @book, result.saves) } else { identical(self, old self) }
   claim event is :tick or @ticks_to_summary == old @ticks_to_summary
+
+  // Hosts call this, so what's proved of catching up has to hold here too.
+  claim if event is :tick { succeeds and ticks(old self, self, result) }
+  claim if event is :receive(message) { succeeds and handles(@book, message, result) }
 
   // A node only gains a record by being sent it or by writing it, and only sends what it holds.
   claim if succeeds {
