@@ -63,6 +63,40 @@ test "an undo that arrives before its target waits for it" with scenarios {
   })
 }
 
+test "nodes that are apart each show their own card" with scenarios {
+  input = "disconnect A\ndisconnect B\nA records 1: 4\nB records 1: 6\nsettle\n"
+  (node, total) = each(("A", "4/0 in 0.1"), ("B", "6/0 in 0.1"), ("C", "0/0 in 0.0"))
+  with_tool(() => {
+    expect run_command("play", input: "{input}show {node}").stdout.contains("Total: {total} overs")
+  })
+}
+
+test "each option brings its own fault, which doesn't happen without it" with scenarios {
+  (command, option, others, sign) = each(
+    ("play dispute.txt", "--loss 50", "--repeat 50 --delay 9", "(lost)"),
+    ("play dispute.txt", "--repeat 50", "--loss 50 --delay 9", "(repeated)"),
+    ("simulate --overs 2", "--loss 50", "--loss 0", "(lost)"),
+    ("simulate --overs 2", "--repeat 50", "--repeat 0", "(repeated)"),
+    ("simulate --overs 2", "--crashes 50", "--crashes 0 --dropouts 50", " crashes\n"),
+    ("simulate --overs 2", "--dropouts 50", "--dropouts 0 --crashes 50", " disconnects\n"),
+    ("simulate --overs 2", "--mistakes 50", "--mistakes 0 --crashes 50", ": replace "),
+  )
+
+  with_tool(() => {
+    expect run_command("{command} --trace {option}").stdout.contains(sign)
+    run = run_command("{command} --trace {others}")
+    expect run.exit_code == 0 and not run.stdout.contains(sign)
+  })
+}
+
+test "a record is only slow to arrive if there's a delay" with scenarios {
+  input = "A records 1: 4\nwait 1\nlog B"
+  with_tool(() => {
+    expect run_command("play", input: input).stdout.ends_with("Log on B:\n  A1 ball 1: 4\n")
+    expect run_command("play --delay 1000", input: input).stdout.ends_with("Log on B:\n")
+  })
+}
+
 test "a step that a device refuses ends the script with 1" with scenarios {
   (line, message) = each(
     ("C records 2: 4", "only A and B can record or undo"),
