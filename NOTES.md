@@ -2,11 +2,23 @@
 
 ## Open questions
 - **Does a log cover more than one innings?** The spec never mentions innings, so a log is one
-  running total. It doesn't end at ten wickets or at any number of overs.
+  running total. It doesn't end at ten wickets or at any number of overs, and a batter can be out
+  twice.
 - **Can an undo be undone?** Here an undone record stays undone, since otherwise two scorers who
   undid the same record would have to take back both undos. To bring a ball back, record it again.
 - **Can a device lose its disk?** Here a crash loses memory and unfinished writes, but nothing that
-  was saved. A scorer's device that came back empty would give out old identities again.
+  was saved. A scorer's device that came back empty would give out old identities again, and the
+  nodes would then show different cards for good.
+- **Should a ball that the scorers number differently be matched?** Here it isn't. If A records
+  `1 4 4` and B, with one tap too many, `1 4 4 4`, the total is 13 and not 9, and the only sign is
+  "Only B has ball 4". The total could instead leave out balls that aren't confirmed, but then it
+  would stand still while a scorer is away.
+- **Should the card mention a last ball whose entries are all undone?** If the scorers dispute it,
+  and each undoes the other's entry, it leaves the card with no remark until a later ball is
+  recorded. That looks just like a ball that was never bowled, which should leave no remark.
+- **Should replies be limited?** Here every node answers every summary in full, so a slow network
+  holds many copies of a backlog. Catching up on 450 overs with `--nodes 26 --delay 1000` can take
+  4.5 GB, and more with `--repeat`. With a limit, catching up would take several exchanges.
 
 ## Rules that must always hold
 1. Devices that hold the same records show the same overs and totals.

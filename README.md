@@ -46,7 +46,7 @@ comment. A script's network is perfect unless you give `--loss`, `--repeat` or `
   wides and no-balls, so correcting an earlier ball never renumbers it.
 - **The card** (src/scorecard.stet) is worked out afresh from the entries that stand. If a ball's
   entries differ, the card shows them all, and counts A's until a scorer undoes the wrong one. It
-  also lists the balls that only one scorer has, and those that nobody has.
+  also lists the balls that only one scorer has, and earlier ones that nobody has.
 - **A node** (src/node.stet) saves a new record and then sends it to everyone. When it starts, and
   every five ticks, it tells the others how far it holds each scorer's records without a gap, and
   they reply with all that they have beyond that. That's how it catches up after any fault.
@@ -56,8 +56,9 @@ comment. A script's network is perfect unless you give `--loss`, `--repeat` or `
 - Two nodes that hold the same records, in any order, work out the same overs, totals and disputes.
 - The entries on a card are exactly those whose record is held and is named by no undo that's held,
   however many undos name it and whichever came first.
-- Each ball has one line on the card, with all of its entries. One of them counts: A's latest, or
-  else B's latest. The runs and wickets are those that count, plus a run for each wide or no-ball.
+- Of the entries that have the same ball number, just one counts: A's latest, or else B's latest.
+  The runs and wickets are those that count, plus a run for each wide or no-ball. A ball that the
+  scorers give two different numbers counts twice.
 - Every over ends on its sixth legal delivery, except that the last may be unfinished.
 - An over's runs are those of its own balls, its score adds up the overs so far, and the last over's
   score is the total. The overs figure is the number of finished overs, and the legal balls after
@@ -87,7 +88,8 @@ order, and keep them. Any other host has to save before it sends, as this one do
 - `settle` only succeeds once the nodes that are up and connected hold the same records. If they
   still don't after far longer than the network could explain, the run ends with 1.
 - `simulate` (src/audit.stet) also ends with 1 unless each record's author holds it too, every node
-  has every accepted record unchanged and the same card, and the corrected card is what was bowled.
+  has every accepted record unchanged and the same card, and the corrected card has every ball that
+  was bowled and no wrong entry.
 
 The tests make each of these checks fail, by giving it bad books or too little time.
 
@@ -97,3 +99,4 @@ The tests make each of these checks fail, by giving it bad books or too little t
 - The printed text of cards and logs, that only disputed balls are listed as disputed, and the lists
   of balls that one scorer or nobody has.
 - Reading scripts and options, the network's odds, and the simulated innings and scorers.
+- That `settle` stops as soon as the nodes agree, and that its ticks don't slow as the log grows.
