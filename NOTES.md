@@ -1,27 +1,10 @@
 # Notes
 
 ## Open questions
-- **Does a log cover more than one innings?** The spec never mentions innings, so a log is one
-  running total. It doesn't end at ten wickets or at any number of overs, and a batter can be out
-  twice.
-- **Can an undo be undone?** Here an undone record stays undone, since otherwise two scorers who
-  undid the same record would have to take back both undos. To bring a ball back, record it again.
-- **Can a device lose its disk?** Here a crash loses memory and unfinished writes, but nothing that
-  was saved. A scorer's device that came back empty would give out old identities again, and the
-  nodes would then show different cards for good.
-- **Should a ball that the scorers number differently be matched?** Here it isn't. If A records
-  `1 4 4` and B, with one tap too many, `1 4 4 4`, the total is 13 and not 9, and the only sign is
-  "Only B has ball 4". The total could instead leave out balls that aren't confirmed, but then it
-  would stand still while a scorer is away.
-- **Should the card mention a last ball whose entries are all undone?** If the scorers dispute it,
-  and each undoes the other's entry, it leaves the card with no remark until a later ball is
-  recorded. That looks just like a ball that was never bowled, which should leave no remark.
-- **Should replies be limited?** Here every node answers every summary in full, so a slow network
-  holds many copies of a backlog. Catching up on 450 overs with `--nodes 26 --delay 1000` can take
-  4.5 GB, and more with `--repeat`. With a limit, catching up would take several exchanges.
+None.
 
 ## Rules that must always hold
-1. Devices that hold the same records show the same overs and totals.
+1. Devices that hold the same records, moves included, show the same card.
 2. An undo takes out the record that it names, and nothing else, exactly once: even if both of us
    issue it, or it arrives before that record.
 3. A ball that we both record counts once.
@@ -29,13 +12,36 @@
 5. Six legal deliveries make an over. Wides and no-balls add runs, but aren't among the six.
 6. A crash never loses a record that my device accepted, and no identity names two records.
 7. Once our devices can talk again, they all end up with every record.
+8. A move shifts each entry that it took exactly once, and no other, however messages repeat,
+   whichever arrives first, and whenever a device crashes.
+9. Moving never loses, changes or brings back an entry.
 
 ## Other rules
-- Scorers give each ball's number themselves. One who loses count puts later entries on the wrong
-  balls, which shows as disputes or as balls that only they have, and has to correct each one.
-- A replacement is for the same ball as its target. To move an entry, undo it and record it again.
+- A log is one innings, with one running total. It doesn't end at ten wickets or at any number of
+  overs, and a batter can be out twice.
+- Scorers give each ball's number themselves, and balls are matched only by number. One who loses
+  count puts later entries on the wrong balls, and mends that with a move.
+- A move takes its scorer's own entries that stand in its range on their device, replacements
+  included. What it takes, and where each goes, is fixed when it's made.
+- An entry sits where the latest move that took it, and isn't undone, put it, or else where it was
+  recorded. It keeps its identity, and "latest" goes by identity, wherever it lands.
+- An entry's undo or replacement is for the ball where that device then has the entry, and hits it
+  wherever it's moved. A replacement doesn't follow its target.
+- Either scorer may undo a move, which is printed under the move's first ball. It can't be replaced.
+- A device refuses a move that would take nothing, and a scoreboard refuses any. A backward range, a
+  move to where it starts, or either range reaching outside the ball numbers, is a bad script.
+- `B moves 3-3 to 5` is the same as `B moves 3 to 5`, and is printed that way.
+- The log lists a record under the ball that was first printed. An entry that sits elsewhere, undone
+  or not, says `(now ball 11)` before any other remark.
+- The card says "Out of step" if a stretch of A's balls equals one of B's that's 1 to 6 balls away,
+  and at least four of A's are disputed. It names the stretch with the most disputes, and ties go to
+  A's lowest first ball, then B's. It changes no total, and hides no dispute.
+- With `--slips`, simulated scorers miss balls or enter them twice, and mend that later by moves.
+  `Moves:` is then printed even if it's 0, and `Records:` includes the moves.
+- An undo is final. To bring a ball or a move back, make it again.
+- A last ball whose entries are all undone leaves the card with no remark.
 - An undo takes out one record, and not the ball: the other scorer's entry for that ball still counts.
-- A scorer can only undo an entry that's on their device. It may be one that's undone already.
+- A scorer can only undo an entry or a move that's on their device. It may be undone already.
 - Undoing a replacement takes out the replacement, and doesn't bring back what it replaced.
 - A scorer may record a ball twice. It counts once, and if the two differ, that's a dispute. During
   a dispute A's latest entry counts, or B's latest if A has none.
@@ -45,6 +51,9 @@
   one dismissal.
 - Ball numbers and a delivery's runs go up to 4,294,967,295.
 - A script is checked before any of it is played, and stops at the first step that a device refuses.
+- A crash loses memory and unfinished writes. A disk is never lost.
+- Replies have no limit, so a slow network holds many copies of a backlog. Catching up on 450 overs
+  with `--nodes 26 --delay 1000` can take 4.5 GB.
 - Restarting a node that's running stops it first. Crashing one that's down does nothing.
 - Nodes that can talk but don't catch up have broken rule 7. `settle` and `simulate` say so after
   waiting long enough for 50 exchanges to get through: 252 ticks on a perfect network, and about
