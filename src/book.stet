@@ -19,26 +19,52 @@ pub Id is Shown {
 // be a wide.
 pub type Ball = u32 where it >= 1
 
-// An undo and its replacement are one record, so that no node can hold half of a correction.
-pub type Action = enter(Delivery) | undo(Id) | replace(Id, Delivery)
+// What a scorer asks for: that balls `first` to `last` be renumbered, counting on from `to`.
+pub data Shift { first: Ball, last: Ball, to: Ball }
+  where first <= last, to != first, Int(to) + last - first <= u32.max_value()
 
-// An undo repeats its target's ball, so that a replacement can count before its target arrives.
+pub fn Shift.covers(self, ball: Ball) -> Bool { @first <= ball <= @last }
+
+pub fn Shift.destination(self, ball: Ball) -> Ball {
+  require @covers(ball)
+
+  @to + (ball - @first)
+}
+
+// Where a move puts one entry. That's named by number alone, as it's always the mover's own.
+pub data Landing { number: Int, ball: Ball } where number >= 1
+
+// A move lists what it took and where each entry goes, rather than how far. So it can't apply
+// twice, or catch an entry that comes later. Every disk and message shares the one list.
+pub type Move { pub readonly shift: Shift, pub readonly landings: Frozen<List<Landing>> }
+  claim every one in @landings {
+    every other in @landings { one.number != other.number or one.ball == other.ball }
+  }
+
+pub Move is Equal
+
+// An undo and its replacement are one record, so that no node can hold half of a correction.
+pub type Action = enter(Delivery) | undo(Id) | replace(Id, Delivery) | move(Move)
+
+// An undo gives the ball where its author had the target, so that a replacement can count before
+// its target arrives. A move gives the first ball of its range.
 pub data Record { id: Id, ball: Ball, action: Action }
 
 pub fn Record.target(self) -> Id? {
   match @action {
-    :enter(_) => none
+    :enter(_) | :move(_) => none
     :undo(target) | :replace(target, _) => target
   }
 }
 
-// What one record says happened on a ball.
+// What one record says happened, and the ball on which it sits.
 pub data Entry { id: Id, ball: Ball, delivery: Delivery }
 
-pub fn Record.entry(self) -> Entry? {
+// Returns none unless the record is an entry.
+pub fn Record.delivery(self) -> read Delivery? {
   match @action {
-    :enter(delivery) | :replace(_, delivery) => Entry { id: @id, ball: @ball, delivery }
-    :undo(_) => none
+    :enter(delivery) | :replace(_, delivery) => delivery
+    :undo(_) | :move(_) => none
   }
 }
 
@@ -49,13 +75,46 @@ pub fn comes_before(first: Entry, second: Entry) -> Bool {
   first.id.number > second.id.number
 }
 
-pub type Book { pub readonly records: Map<Id, Record> }
+// One move's say in where an entry sits.
+data Placing { by: Id, ball: Ball }
+
+// The two indexes let a node find an entry's ball without reading the whole log. Like the log, they
+// only grow, and they may name records that haven't arrived.
+pub type Book {
+  pub readonly records: Map<Id, Record>,
+  pub readonly undone: Set<Id>,
+  placings: Map<Id, List<Placing>>,  // By entry.
+}
   claim every id, record in @records { record.id == id }
+  claim every id: Id { @undone.has(id) == is_named_by_undo(@records, id) }
+  claim every id: Id {
+    every placing: Placing {
+      is_listed(@placings, id, placing) == puts(@records, placing.by, id, placing.ball)
+    }
+  }
+
+spec fn is_listed(placings: Map<Id, List<Placing>>, id: Id, placing: Placing) -> Bool {
+  placings.get(id) is some(listed) and listed.has(placing)
+}
+
+spec fn is_named_by_undo(records: Map<Id, Record>, id: Id) -> Bool {
+  any _, record in records {
+    record.action is :undo(target) | :replace(target, _) and target == id
+  }
+}
+
+// The record `by` is a move, undone or not, that took this entry and put it on this ball.
+spec fn puts(records: Map<Id, Record>, by: Id, id: Id, ball: Ball) -> Bool {
+  by.scorer == id.scorer
+    and records.get(by) is some(record)
+    and record.action is :move(move)
+    and move.landings.has(Landing { number: id.number, ball })
+}
 
 pub fn Book.new() -> Book {
   claim result.records.is_empty()
 
-  Book { records: Map() }
+  Book { records: Map(), undone: Set(), placings: Map() }
 }
 
 // Returns whether the record is new to this book.
@@ -68,6 +127,14 @@ pub fn Book.add(edit self, record: Record) -> ignorable Bool {
 
   if @records.has(record.id) { return false }
   @records[record.id] = record
+  if record.target() is some(target) { @undone.add(target) }
+  if record.action is :move(move) {
+    for landing in move.landings {
+      id = Id { scorer: record.id.scorer, number: landing.number }
+      @placings.get_or_insert(id, []).push(Placing { by: record.id, ball: landing.ball })
+    }
+  }
+
   true
 }
 
@@ -90,32 +157,50 @@ pub fn Book.awaits_target_of(self, record: Record) -> Bool {
   record.target() is some(target) and not @records.has(target)
 }
 
-pub spec fn Book.is_undone(self, id: Id) -> Bool {
-  opaque
-  any _, record in @records {
-    record.action is :undo(target) | :replace(target, _) and target == id
+pub spec fn Book.is_undone(self, id: Id) -> Bool { is_named_by_undo(@records, id) }
+
+// The move is here, isn't undone, took this entry and put it on this ball.
+pub spec fn Book.moves(self, by: Id, id: Id, ball: Ball) -> Bool {
+  puts(@records, by, id, ball) and not @is_undone(by)
+}
+
+// No move that's here, isn't undone and is numbered above `number` took this entry.
+pub spec fn Book.is_unmoved_since(self, id: Id, number: Int) -> Bool {
+  every by: Id {
+    every ball: Ball { by.number <= number or not @moves(by, id, ball) }
   }
+}
+
+// An entry sits where the latest move that took it, and isn't undone, put it, or else where it was
+// recorded.
+pub spec fn Book.sits_on(self, record: Record, ball: Ball) -> Bool {
+  (ball == record.ball and @is_unmoved_since(record.id, 0)) or any by: Id {
+    @moves(by, record.id, ball) and @is_unmoved_since(record.id, by.number)
+  }
+}
+
+// Returns where a record sits, whether or not it's undone. Moves only ever take entries.
+pub fn Book.ball_of(self, record: Record) -> Ball {
+  claim every ball: Ball { @sits_on(record, ball) == (ball == result) }
+
+  placings = @placings.get(record.id) else return record.ball
+  var latest = 0, ball = record.ball
+  for placing in reverse placings {
+    if placing.by.number > latest and not @undone.has(placing.by) {
+      (latest, ball) = (placing.by.number, placing.ball)
+    }
+  }
+
+  ball
 }
 
 // An entry stands if its record is here, and no undo that names it is.
 pub spec fn Book.stands(self, entry: Entry) -> Bool {
   @records.get(entry.id) is some(record)
-    and record.ball == entry.ball
+    and @sits_on(record, entry.ball)
     and record.action is :enter(delivery) | :replace(_, delivery)
     and delivery == entry.delivery
     and not @is_undone(entry.id)
-}
-
-// Returns every id that an undo names, including any whose record hasn't arrived.
-pub fn Book.undone(self) -> Set<Id> {
-  claim every id: Id { result.has(id) == @is_undone(id) }
-
-  var targets = Set<Id>()
-  for _, record in @records {
-    if record.target() is some(target) { targets.add(target) }
-  }
-
-  targets
 }
 
 // Returns the entries that haven't been undone, in the same order on every node.
@@ -123,7 +208,6 @@ pub fn Book.standing(self) -> List<Entry> {
   claim every entry: Entry { result.has(entry) == @stands(entry) }
   claim result.strictly_sorted(comes_before)
 
-  undone = @undone()
   var entries = List<Entry>()
   for id, record in @records {
     invariant every entry: Entry {
@@ -134,11 +218,27 @@ pub fn Book.standing(self) -> List<Entry> {
       every j in 0..i { entries[i].id != entries[j].id }
     }
 
-    if record.entry() is some(entry) and not undone.has(id) { entries.push(entry) }
+    if record.delivery() is some(delivery) and not @undone.has(id) {
+      entries.push(Entry { id, ball: @ball_of(record), delivery })
+    }
   }
 
   entries.sort_with(comes_before)
   entries
+}
+
+// Works out a move of the scorer's own entries that stand in a range, unless there are none.
+pub fn Book.move_of(self, scorer: Scorer, shift: Shift) -> Move? {
+  var landings = List<Landing>()
+  for id, record in @records {
+    if id.scorer != scorer or record.delivery() is none { continue }
+    ball = @ball_of(record)
+    if shift.covers(ball) and not @undone.has(id) {
+      landings.push(Landing { number: id.number, ball: shift.destination(ball) })
+    }
+  }
+
+  if landings.is_empty() { none } else { Move { shift, landings: Frozen.of(landings) } }
 }
 
 pub proof fn same_records_same_entries(ours: Book, theirs: Book) {

@@ -1,6 +1,6 @@
 // What a node shows: its scorecard, and the log behind it.
 import unicode
-import ./book { Book, Entry, Record, Scorer }
+import ./book { Book, Entry, Record, Scorer, Shift }
 import ./node { Message }
 import ./scorecard { Line, Over, Score, Scorecard }
 
@@ -131,9 +131,16 @@ pub fn record_text(record: Record) -> Text {
     :enter(delivery) => delivery.notation()
     :undo(target) => "undo {target}"
     :replace(target, delivery) => "replace {target} with {delivery.notation()}"
+    :move(move) => move_text(move.shift)
   }
 
   "{record.id} ball {record.ball}: {what}"
+}
+
+fn move_text(shift: Shift) -> Text {
+  from = Span { first: shift.first, last: shift.last }
+  to = Span { first: shift.to, last: shift.destination(shift.last) }
+  "move {from} to {to}"
 }
 
 pub fn message_text(message: Message) -> Text {
@@ -143,14 +150,15 @@ pub fn message_text(message: Message) -> Text {
   }
 }
 
-// Lists every record, undone or not, by ball and then by identity.
+// Lists every record, undone or not, by the ball that it was written for and then by identity.
 pub fn log_lines(log: Book) -> List<Text> {
-  undone = log.undone()
   records =
     log.records.values().sorted_by(record => (record.ball, Int(record.id.scorer), record.id.number))
   records.map(record => {
     var line = record_text(record)
-    if undone.has(record.id) { line.add(" (undone)") }
+    ball = log.ball_of(record)
+    if ball != record.ball { line.add(" (now ball {ball})") }
+    if log.undone.has(record.id) { line.add(" (undone)") }
     if log.awaits_target_of(record) and record.target() is some(target) {
       line.add(" ({target} hasn't arrived)")
     }

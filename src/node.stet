@@ -167,7 +167,7 @@ pub spec fn undoing(target: Id, replacement: Delivery?) -> Action {
 // device, or a mistyped identity would lie in wait for a record that hasn't been written yet.
 pub fn Node.undo(edit self, target: Id, replacement: Delivery?) -> Output {
   claim succeeds
-    == (old @scorer is not none and (old @book).records.get(target)?.entry() is not none)
+    == (old @scorer is not none and (old @book).records.get(target)?.delivery() is not none)
   claim if fails { identical(self, old self) }
   claim if succeeds and (old @book).records.get(target) is some(held) {
     writes(old self, self, result, held.ball, undoing(target, replacement))
@@ -175,9 +175,9 @@ pub fn Node.undo(edit self, target: Id, replacement: Delivery?) -> Output {
 
   if @scorer is none { fail Refusal.not_a_scorer }
   record = @book.records.get(target) else fail Refusal.not_held(target)
-  entry = record.entry() else fail Refusal.nothing_to_undo(target)
+  if record.delivery() is none { fail Refusal.nothing_to_undo(target) }
   @write(
-    entry.ball,
+    record.ball,
     if replacement is some(delivery) { :replace(target, delivery) } else { :undo(target) },
   )
 }

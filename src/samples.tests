@@ -1,5 +1,5 @@
 // Short ways to write records in tests.
-import ./book { Ball, Book, Id, Record }
+import ./book { Ball, Book, Id, Record, Shift }
 import ./cricket { Delivery }
 
 pub fn a(number: Int) -> Id { Id { scorer: :a, number } }
@@ -17,6 +17,12 @@ pub fn undid(id: Id, ball: Ball, target: Id) -> Record {
 
 pub fn replaced(id: Id, ball: Ball, target: Id, word: Str) -> Record {
   Record { id, ball, action: :replace(target, delivery(word)) }
+}
+
+// A move that's made on a device that holds these records.
+pub fn moved(id: Id, held: [Record], first: Ball, last: Ball, to: Ball) -> Record {
+  move = book_of(held).move_of(id.scorer, Shift { first, last, to }) else panic("nothing to move")
+  Record { id, ball: first, action: :move(move) }
 }
 
 pub fn book_of(records: [Record]) -> Book {

@@ -31,7 +31,7 @@ test "careful scorers need no corrections, even if their devices crash" {
   }
 
   outcome = run(Plan { overs: 5, mistakes: 0, crashes: 20, dropouts: 10 }, setup)
-  expect outcome.final_corrections == 0 and outcome.log.undone().is_empty()
+  expect outcome.final_corrections == 0 and outcome.log.undone.is_empty()
 }
 
 test "a long bad match has all the cases that the rules are for" {
@@ -40,7 +40,7 @@ test "a long bad match has all the cases that the rules are for" {
   counts = outcome.counts
   expect counts.lost > 0 and counts.repeated > 0 and counts.crashes > 0 and counts.early_undos > 0
   expect outcome.log.records.count((_, record) => record.target() is not none)
-    > outcome.log.undone().size
+    > outcome.log.undone.size
   expect Scorecard.of(outcome.log).lines.any(line => line.is_disputed())
 }
 
