@@ -1,7 +1,7 @@
 // A simulated cricket ground: it hosts the nodes, gives each a disk, and joins them by the network.
 // A and B are the scorers' devices, and the rest are scoreboards.
 import random
-import ./book { Ball, Book, Id, Record, Scorer }
+import ./book { Ball, Book, Id, Record, Scorer, Shift }
 import ./cricket { Delivery }
 import ./display
 import ./network { Address, Conditions, Network, Packet, name_of }
@@ -153,13 +153,13 @@ pub spec fn Ground.can_write(self, address: Int) -> Bool {
     and not device.is_about_to_crash
 }
 
-// It also holds the target, which is an entry.
-pub spec fn Ground.can_undo(self, address: Int, target: Id) -> Bool {
+// It also holds the target, which is an entry, or a move that isn't being replaced.
+pub spec fn Ground.can_undo(self, address: Int, target: Id, replacement: Delivery?) -> Bool {
   @can_write(address)
     and @devices.get(address) is some(device)
     and device.node is some(running)
     and running.book.records.get(target) is some(held)
-    and held.action is not :undo(_)
+    and node.is_undoable(held, replacement)
 }
 
 // Returns the new record's identity, once that's on the disk. If the device crashes first, this
@@ -175,12 +175,12 @@ pub fn Ground.record(edit self, address: Address, ball: Ball, delivery: Delivery
 
 // Returns and fails as `record` does.
 pub fn Ground.undo(edit self, address: Address, target: Id, replacement: Delivery?) -> Id {
-  claim if (old self).can_undo(address, target) { succeeds }
+  claim if (old self).can_undo(address, target, replacement) { succeeds }
   claim every held: Record {
     if succeeds and held.id == target and (old self).has_saved(address, held) {
       accepts(old self, self, address, Record {
         id: result,
-        ball: held.ball,
+        ball: (old self).book(address).ball_of(held),
         action: undoing(target, replacement),
       })
     }
@@ -196,6 +196,11 @@ pub fn Ground.undo(edit self, address: Address, target: Id, replacement: Deliver
   }
 
   @accept(address, :undo(target, replacement))
+}
+
+// Returns and fails as `record` does.
+pub fn Ground.move(edit self, address: Address, shift: Shift) -> Id {
+  @accept(address, :move(shift))
 }
 
 fn Ground.accept(edit self, address: Address, event: Event) -> Id {

@@ -56,6 +56,24 @@ test "a crash during a save can come before it or before any send, and never aft
   expect outcomes.keys().sorted() == [(0, 0, 0), (1, 0, 0), (1, 1, 0), (1, 1, 1)]
 }
 
+test "a move that a crash interrupts shifts all of its entries on every node, or none" {
+  var outcomes = Set<List<Ball>>()
+  for seed in 0..20 {
+    conditions = Conditions { loss: 30, repeat: 100, max_delay: 6 }
+    var ground = Ground.new(Setup { seed: u64(seed), conditions })
+    for ball in 1..=3 { _ = ground.record(1, u32(ball), delivery("1")) }
+    ground.crash_during_save(1)
+    expect ground.move(1, Shift { first: 2, last: 9, to: 3 }) fails Down { .. }
+    ground.restart(1)
+    ground.settle()
+    for address in 0..3 {
+      outcomes.add(ground.book(address).standing().map(entry => entry.ball))
+    }
+  }
+
+  expect outcomes.keys().sorted() == [[1, 2, 3], [1, 3, 4]]
+}
+
 test "settling gives up on nodes that haven't caught up in time, and names two of them" {
   var ground = Ground.new(Setup { patience: 2 })
   ground.crash(0)
@@ -79,6 +97,7 @@ type Step =
   | both_record(ball: Few, runs: Few)
   | undo(Writer, Scorer, number: Few, runs: Few?)
   | both_undo(Scorer, number: Few)
+  | move(Writer, first: Few, size: Few, to: Few)
   | connect(Anyone, Bool)
   | crash(Anyone)
   | crash_during_save(Anyone)
@@ -92,6 +111,9 @@ fn Ground.take_step(edit self, step: Step) -> List<Id> {
     :undo(who, scorer, number, runs) => {
       replacement = runs.map(scored => Delivery { runs: scored })
       return [@undo(who, Id { scorer, number }, replacement)] catch _ { [] }
+    }
+    :move(who, first, size, to) => if to != first {
+      return [@move(who, Shift { first, last: first + size - 1, to })] catch _ { [] }
     }
     :both_record(ball, runs) => {
       return @take_step(:record(0, ball, runs)) + @take_step(:record(1, ball, runs))

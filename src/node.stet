@@ -1,6 +1,6 @@
 // The rules that each node follows. A node is a scorer's device, or a scoreboard that only listens.
 // It has no disk or network of its own: each step returns an Output for its host to carry out.
-import ./book { Action, Ball, Book, Id, Record, Scorer }
+import ./book { Action, Ball, Book, Id, Record, Scorer, Shift }
 import ./cricket { Delivery }
 import ./scorecard { Scorecard }
 
@@ -41,7 +41,12 @@ pub spec fn Output.sends(self, record: Record) -> Bool {
   @send is some(:to_all(message) | :reply(message)) and message.carries(record)
 }
 
-pub type Refusal = not_a_scorer | not_held(Id) | nothing_to_undo(Id)
+pub type Refusal =
+  | not_a_scorer
+  | not_held(Id)
+  | nothing_to_undo(Id)
+  | nothing_to_replace(Id)
+  | nothing_to_move
 
 pub type Node {
   pub readonly scorer: Scorer?,
@@ -163,23 +168,40 @@ pub spec fn undoing(target: Id, replacement: Delivery?) -> Action {
   if replacement is some(delivery) { :replace(target, delivery) } else { :undo(target) }
 }
 
-// A scorer may undo either scorer's entry, even one that's undone already. But it has to be on this
-// device, or a mistyped identity would lie in wait for a record that hasn't been written yet.
+// An entry can be undone or replaced, a move can only be undone, and an undo is final.
+pub spec fn is_undoable(record: Record, replacement: Delivery?) -> Bool {
+  record.action is :enter(_) | :replace(_, _) or (record.action is :move(_) and replacement is none)
+}
+
+// A scorer may undo either scorer's entry or move, even one that's undone already. But it has to be
+// on this device, or a mistyped identity would lie in wait for a record that hasn't been written.
 pub fn Node.undo(edit self, target: Id, replacement: Delivery?) -> Output {
   claim succeeds
-    == (old @scorer is not none and (old @book).records.get(target)?.delivery() is not none)
+    == (old @scorer is not none
+      and (old @book).records.get(target) is some(held)
+      and is_undoable(held, replacement))
   claim if fails { identical(self, old self) }
   claim if succeeds and (old @book).records.get(target) is some(held) {
-    writes(old self, self, result, held.ball, undoing(target, replacement))
+    writes(old self, self, result, (old @book).ball_of(held), undoing(target, replacement))
   }
 
   if @scorer is none { fail Refusal.not_a_scorer }
   record = @book.records.get(target) else fail Refusal.not_held(target)
-  if record.delivery() is none { fail Refusal.nothing_to_undo(target) }
+  if record.action is :undo(_) { fail Refusal.nothing_to_undo(target) }
+  if record.action is :move(_) and replacement is not none {
+    fail Refusal.nothing_to_replace(target)
+  }
+
   @write(
-    record.ball,
+    @book.ball_of(record),
     if replacement is some(delivery) { :replace(target, delivery) } else { :undo(target) },
   )
+}
+
+pub fn Node.move(edit self, shift: Shift) -> Output {
+  scorer = @scorer else fail Refusal.not_a_scorer
+  move = @book.move_of(scorer, shift) else fail Refusal.nothing_to_move
+  @write(shift.first, :move(move))
 }
 
 // Nobody acknowledges or resends. Instead each node asks for what it lacks, as soon as it starts
@@ -285,7 +307,12 @@ fn Node.keep_all(edit self, records: [Record]) -> List<Record> {
 }
 
 // Everything that can happen to a running node.
-pub type Event = record(Ball, Delivery) | undo(Id, Delivery?) | receive(Message) | tick
+pub type Event =
+  | record(Ball, Delivery)
+  | undo(Id, Delivery?)
+  | move(Shift)
+  | receive(Message)
+  | tick
 
 pub fn Node.step(edit self, event: Event) -> Output {
   claim if succeeds { grows_by(old @book, @book, result.saves) } else { identical(self, old self) }
@@ -309,6 +336,7 @@ pub fn Node.step(edit self, event: Event) -> Output {
   match event {
     :record(ball, delivery) => @record(ball, delivery)
     :undo(target, replacement) => @undo(target, replacement)
+    :move(shift) => @move(shift)
     :receive(message) => @receive(message)
     :tick => @tick()
   }

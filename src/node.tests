@@ -1,4 +1,4 @@
-import ./samples { a, b, delivery, entered, replaced, undid }
+import ./samples { a, b, delivery, entered, moved, replaced, undid }
 
 test "a new record is saved and sent to everyone" {
   var node = Node.start(:b, [entered(a(1), 1, "4")])
@@ -13,7 +13,7 @@ test "an undo is about its target's ball" {
   expect node.undo(b(1), none).saves == [undid(b(2), 7, b(1))]
 }
 
-test "only an entry that's on the device can be undone" {
+test "an undo can't be undone, and nor can a record that isn't on the device" {
   var node = Node.start(:a, [entered(a(1), 1, "4"), undid(a(2), 1, a(1))])
   expect node.undo(b(1), none) fails :not_held(_)
   expect node.undo(a(3), none) fails :not_held(_)
@@ -24,6 +24,26 @@ test "a scoreboard can't write" {
   var node = Node.start(none, [entered(a(1), 1, "4")])
   expect node.record(2, delivery("4")) fails :not_a_scorer
   expect node.undo(a(1), none) fails :not_a_scorer
+  expect node.move(Shift { first: 1, last: 1, to: 2 }) fails :not_a_scorer
+}
+
+test "a move is one record, and is refused if it would take nothing" {
+  held = [entered(a(1), 1, "4"), entered(b(1), 2, "0"), entered(b(2), 3, "1")]
+  var node = Node.start(:b, held)
+  expect node.move(Shift { first: 1, last: 1, to: 2 }) fails :nothing_to_move
+
+  record = moved(b(3), held, 1, 9, 2)
+  expect node.move(Shift { first: 1, last: 9, to: 2 })
+    == Output { saves: [record], send: :to_all(:records([record])) }
+}
+
+test "a moved entry is undone where it sits, and a move under its first ball" {
+  held = [entered(b(1), 3, "4")]
+  var node = Node.start(:a, held + [moved(b(2), held, 2, 3, 7)])
+  expect node.undo(b(1), delivery("6")).saves == [replaced(a(1), 8, b(1), "6")]
+  expect node.undo(b(2), delivery("6")) fails :nothing_to_replace(_)
+  expect node.undo(b(2), none).saves == [undid(a(2), 2, b(2))]
+  expect node.undo(b(1), none).saves == [undid(a(3), 3, b(1))]
 }
 
 test "a repeated message saves nothing" {

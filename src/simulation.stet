@@ -105,6 +105,7 @@ fn Simulation.work(edit self, who: Address) {
             message: "{id} was accepted as an entry, but is an undo on {name_of(who)}",
           }
         }
+        Refusal(:nothing_to_replace(_) | :nothing_to_move) => panic("no job makes a move")
         Refusal(:not_a_scorer) => panic("only scorers have jobs")
       }
     }
