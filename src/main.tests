@@ -207,3 +207,237 @@ test "a script whose nodes never settle says so, and ends with 1" with scenarios
     }
   })
 }
+
+fn expect_played(script: Str, output: Str) {
+  with_tool(() => {
+    expect run_command("play", input: script)
+      == CommandResult { exit_code: 0, stdout: "{output}\n" }
+  })
+}
+
+test "a ball that was entered twice is mended by moving the rest back onto it" with scenarios {
+  script = """
+    A records 1: 1 4 4 0 6 2
+    B records 1: 1 4 0 6 2
+    settle
+    show B
+    A moves 3-4294967295 to 2
+    A records 6: 3
+    B records 6: 3
+    settle
+    show B
+    log B
+    """
+
+  expect_played(script, """
+    A1 ball 1: 1
+    A2 ball 2: 4
+    A3 ball 3: 4
+    A4 ball 4: 0
+    A5 ball 5: 6
+    A6 ball 6: 2
+    B1 ball 1: 1
+    B2 ball 2: 4
+    B3 ball 3: 0
+    B4 ball 4: 6
+    B5 ball 5: 2
+    Card on B:
+      Over  Balls  Runs  Score  Deliveries
+         1  1-6      17   17/0  1 4 4? 0? 6? 2
+      Total: 17/0 in 1.0 overs
+      Ball 3 is disputed: A3 says 4, B3 says 0 (counting A3)
+      Ball 4 is disputed: A4 says 0, B4 says 6 (counting A4)
+      Ball 5 is disputed: A5 says 6, B5 says 2 (counting A5)
+      Only A has ball 6
+    A7 ball 3: move 3-4294967295 to 2-4294967294
+    A8 ball 6: 3
+    B6 ball 6: 3
+    Card on B:
+      Over  Balls  Runs  Score  Deliveries
+         1  1-6      16   16/0  1 4 0 6 2 3
+      Total: 16/0 in 1.0 overs
+    Log on B:
+      A1 ball 1: 1
+      B1 ball 1: 1
+      A2 ball 2: 4
+      B2 ball 2: 4
+      A3 ball 3: 4 (now ball 2)
+      A7 ball 3: move 3-4294967295 to 2-4294967294
+      B3 ball 3: 0
+      A4 ball 4: 0 (now ball 3)
+      B4 ball 4: 6
+      A5 ball 5: 6 (now ball 4)
+      B5 ball 5: 2
+      A6 ball 6: 2 (now ball 5)
+      A8 ball 6: 3
+      B6 ball 6: 3
+    """)
+}
+
+test "an entry sits where the latest move that isn't undone put it" with scenarios {
+  script = """
+    B records 1: 1 2 3
+    B moves 2-3 to 4
+    B moves 5 to 7
+    settle
+    show A
+    A undoes B4
+    B undoes B4
+    settle
+    show C
+    log C
+    A undoes B5
+    show A
+    """
+
+  expect_played(script, """
+    B1 ball 1: 1
+    B2 ball 2: 2
+    B3 ball 3: 3
+    B4 ball 2: move 2-3 to 4-5
+    B5 ball 5: move 5 to 7
+    Card on A:
+      Over  Balls  Runs  Score  Deliveries
+         1  1-7       6    6/0  1 2 3
+      Total: 6/0 in 0.3 overs
+      Only B has balls 1, 4, 7
+      Nobody has balls 2-3, 5-6
+    A1 ball 2: undo B4
+    B6 ball 2: undo B4
+    Card on C:
+      Over  Balls  Runs  Score  Deliveries
+         1  1-7       6    6/0  1 2 3
+      Total: 6/0 in 0.3 overs
+      Only B has balls 1-2, 7
+      Nobody has balls 3-6
+    Log on C:
+      B1 ball 1: 1
+      A1 ball 2: undo B4
+      B2 ball 2: 2
+      B4 ball 2: move 2-3 to 4-5 (undone)
+      B6 ball 2: undo B4
+      B3 ball 3: 3 (now ball 7)
+      B5 ball 5: move 5 to 7
+    A2 ball 5: undo B5
+    Card on A:
+      Over  Balls  Runs  Score  Deliveries
+         1  1-3       6    6/0  1 2 3
+      Total: 6/0 in 0.3 overs
+      Only B has balls 1-3
+    """)
+}
+
+test "an undo hits its target wherever that's moved, but a replacement stays put" with scenarios {
+  script = """
+    B records 1: 1 4 6 2
+    settle
+    disconnect A
+    A undoes B2: 0
+    B undoes B4: 3
+    B moves 2-4 to 3
+    B undoes B3: nb
+    connect A
+    settle
+    show A
+    log A
+    """
+
+  expect_played(script, """
+    B1 ball 1: 1
+    B2 ball 2: 4
+    B3 ball 3: 6
+    B4 ball 4: 2
+    A1 ball 2: replace B2 with 0
+    B5 ball 4: replace B4 with 3
+    B6 ball 2: move 2-4 to 3-5
+    B7 ball 4: replace B3 with nb
+    Card on A:
+      Over  Balls  Runs  Score  Deliveries
+         1  1-5       5    5/0  1 0 nb 3
+      Total: 5/0 in 0.3 overs
+      Only A has ball 2
+      Only B has balls 1, 4-5
+      Nobody has ball 3
+    Log on A:
+      B1 ball 1: 1
+      A1 ball 2: replace B2 with 0
+      B2 ball 2: 4 (now ball 3) (undone)
+      B6 ball 2: move 2-4 to 3-5
+      B3 ball 3: 6 (now ball 4) (undone)
+      B4 ball 4: 2 (undone)
+      B5 ball 4: replace B4 with 3 (now ball 5)
+      B7 ball 4: replace B3 with nb
+    """)
+}
+
+test "a move that arrives before its entries takes them when they come" with scenarios {
+  script = """
+    disconnect C
+    B records 1: 1 4 6
+    connect C
+    B moves 2-3 to 3
+    wait 1
+    log C
+    show C
+    crash B
+    crash C
+    restart B
+    restart C
+    settle
+    show C
+    """
+
+  expect_played(script, """
+    B1 ball 1: 1
+    B2 ball 2: 4
+    B3 ball 3: 6
+    B4 ball 2: move 2-3 to 3-4
+    Log on C:
+      B4 ball 2: move 2-3 to 3-4
+    Card on C:
+      Total: 0/0 in 0.0 overs
+    Card on C:
+      Over  Balls  Runs  Score  Deliveries
+         1  1-4      11   11/0  1 4 6
+      Total: 11/0 in 0.3 overs
+      Only B has balls 1, 3-4
+      Nobody has ball 2
+    """)
+}
+
+test "a move that a device refuses ends the script with 1" with scenarios {
+  (line, message) = each(
+    ("B moves 2-9 to 3", "none of this scorer's entries stands on those balls"),
+    ("C moves 1 to 3", "only A and B can move entries"),
+  )
+
+  input = "A records 1: 1 4\nB records 1: 1 4\nsettle\nA undoes B2\nsettle\n{line}\nshow B\n"
+  with_tool(() => {
+    expect run_command("play", input: input) == CommandResult {
+      exit_code: 1,
+      stdout: "A1 ball 1: 1\nA2 ball 2: 4\nB1 ball 1: 1\nB2 ball 2: 4\nA3 ball 2: undo B2\n",
+      stderr: "scorers: line 6: {message}\n",
+    }
+  })
+}
+
+test "a move can't be replaced" with scenarios {
+  with_tool(() => {
+    expect run_command("play", input: "A records 1: 4\nA moves 1 to 2\nA undoes A2: 6")
+      == CommandResult {
+        exit_code: 1,
+        stdout: "A1 ball 1: 4\nA2 ball 1: move 1 to 2\n",
+        stderr: "scorers: line 3: A2 is a move, which can be undone but not replaced\n",
+      }
+  })
+}
+
+test "a move past the last ball number is a bad script" with scenarios {
+  with_tool(() => {
+    expect run_command("play", input: "A records 1: 1 4\nA moves 1-2 to 4294967295\n")
+      == CommandResult {
+        exit_code: 2,
+        stderr: "scorers: line 2: expected a ball from 1 to 4294967295, but found '4294967296'\n",
+      }
+  })
+}

@@ -14,7 +14,7 @@ pub fn run(steps: [Step], setup: Setup) {
     perform(edit match_day, step.command) catch e {
       message = match e {
         Down(down) => "{name_of(down.address)} has crashed, and hasn't been restarted"
-        Refusal(refusal) => refusal_text(refusal)
+        Refusal(refusal) => refusal_text(refusal, step.command)
         Violation(violation) => "{violation}"
       }
 
@@ -31,6 +31,10 @@ fn perform(edit at: Ground, command: Command) {
     }
     :undo(who, target, replacement) => {
       id = at.undo(who, target, replacement)
+      print_record(at, who, id)
+    }
+    :move(who, shift) => {
+      id = at.move(who, shift)
       print_record(at, who, id)
     }
     :connect(who) => at.set_connected(who, true)
@@ -53,8 +57,9 @@ fn print_section(title: Str, lines: [Text]) {
   for line in display.section(title, lines) { Console.print(line) }
 }
 
-fn refusal_text(refusal: Refusal) -> Text {
+fn refusal_text(refusal: Refusal, command: Command) -> Text {
   match refusal {
+    :not_a_scorer if command is :move(_, _) => "only A and B can move entries"
     :not_a_scorer => "only A and B can record or undo"
     :not_held(id) => "{id} isn't on this device"
     :nothing_to_undo(id) => "{id} is an undo, which is final, so record the ball again"

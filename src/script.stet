@@ -1,11 +1,12 @@
 // Reads a script, which says line by line what happens at the ground.
-import ./book { Ball, Id, Scorer }
+import ./book { Ball, Id, Scorer, Shift }
 import ./cricket { Delivery }
 import ./network { Address }
 
 pub type Command =
   | record(Address, List<(Ball, Delivery)>)
   | undo(Address, Id, replacement: Delivery?)
+  | move(Address, Shift)
   | connect(Address)
   | disconnect(Address)
   | crash(Address)
@@ -48,6 +49,7 @@ fn parse_command(words: [Str], node_count: Int) -> Command {
       :undo(address_of(who, node_count), id_of(id), delivery_of(word))
     }
     [who, "undoes", target] => :undo(address_of(who, node_count), id_of(target), none)
+    [who, "moves", balls, "to", to] => :move(address_of(who, node_count), shift_of(balls, to))
     ["connect", who] => :connect(address_of(who, node_count))
     ["disconnect", who] => :disconnect(address_of(who, node_count))
     ["crash", who] => :crash(address_of(who, node_count))
@@ -59,6 +61,8 @@ fn parse_command(words: [Str], node_count: Int) -> Command {
     [_, "records", ..] => fail expected("a line such as 'A records 1: 4 wd 0'", words.join(" "))
     [_, "undoes", ..] =>
       fail expected("a line such as 'B undoes A2' or 'B undoes A2: 6'", words.join(" "))
+    [_, "moves", ..] =>
+      fail expected("a line such as 'B moves 10-127 to 11' or 'B moves 3 to 5'", words.join(" "))
     else => fail expected("a command", words.join(" "))
   }
 }
@@ -88,14 +92,34 @@ fn delivery_of(word: Str) -> Delivery {
     else fail expected("a delivery, such as 4, wd, nb+2 or out:Root", word)
 }
 
+fn not_a_ball(found: Str) -> Invalid { expected("a ball from 1 to {u32.max_value()}", found) }
+
+fn ball_of(word: Str) -> Ball {
+  number = number_of(word) else fail not_a_ball(word)
+  Ball.of(number) else fail not_a_ball(word)
+}
+
+// `balls` is one ball, or a range such as 10-127.
+fn shift_of(balls: Str, destination: Str) -> Shift {
+  (start, end) = balls.cut('-')
+  (first, last, to) = (ball_of(start), ball_of(end else start), ball_of(destination))
+  if last < first { fail expected("a range that runs forward", balls) }
+  if to == first {
+    fail expected("a ball other than {first} to move to", destination)
+  }
+
+  new_last = Int(to) + last - first
+  if new_last > u32.max_value() { fail not_a_ball("{new_last}") }
+  Shift { first, last, to }
+}
+
 // Pairs each delivery with its ball, counting on from the first.
 fn numbered_from(first: Str, words: [Str]) -> List<(Ball, Delivery)> {
   var balls = List<(Ball, Delivery)>()
-  wanted = "a ball from 1 to {u32.max_value()}"
-  start = number_of(first) else fail expected(wanted, first)
+  start = number_of(first) else fail not_a_ball(first)
   for at, word in words {
     number = Int(start) + at
-    ball = Ball.of(number) else fail expected(wanted, "{number}")
+    ball = Ball.of(number) else fail not_a_ball("{number}")
     balls.push((ball, delivery_of(word)))
   }
 

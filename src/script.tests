@@ -63,3 +63,34 @@ test "a mistake is reported with its line" {
   expect complaint("A undoes {id}")
     == "1: expected a record's identity, such as A2, but found '{id}'"
 }
+
+test "a move is read, up to the last ball in either range" {
+  (line, first, last, to) = each(
+    ("10-127 to 11", 10, 127, 11),
+    ("3 to 5", 3, 3, 5),
+    ("3-3 to 1", 3, 3, 1),
+    ("2-4294967295 to 1", 2, 4294967295, 1),
+    ("1-2 to 4294967294", 1, 2, 4294967294),
+  )
+
+  expect commands("B moves {line}")
+    == [:move(1, Shift { first: u32(first), last: u32(last), to: u32(to) })]
+}
+
+test "a move that makes no sense is reported" {
+  ball = "a ball from 1 to 4294967295"
+  (line, wanted, found) = each(
+    ("5-3 to 7", "a range that runs forward", "5-3"),
+    ("3-5 to 3", "a ball other than 3 to move to", "3"),
+    ("0-5 to 3", ball, "0"),
+    ("3-5 to 0", ball, "0"),
+    ("3-4294967296 to 1", ball, "4294967296"),
+    ("1-2 to 4294967295", ball, "4294967296"),
+    ("3- to 4", ball, ""),
+    ("3-4-5 to 4", ball, "4-5"),
+    ("3-4 to 4-5", ball, "4-5"),
+    ("3 4", "a line such as 'B moves 10-127 to 11' or 'B moves 3 to 5'", "B moves 3 4"),
+  )
+
+  expect complaint("B moves {line}") == "1: expected {wanted}, but found '{found}'"
+}
