@@ -3,6 +3,7 @@ import unicode
 import ./book { Book, Entry, Record, Scorer, Shift }
 import ./node { Message }
 import ./scorecard { Line, Over, Score, Scorecard }
+import ./stretch { Stretch }
 
 // As in "17/2 in 1.3 overs": 17 runs for 2 wickets, after one over and three legal balls.
 pub fn score_text(score: Score) -> Text {
@@ -18,7 +19,15 @@ pub fn card_lines(card: Scorecard) -> List<Text> {
     if line.is_disputed() { result.has(dispute_text(line)) }
   }
 
-  over_rows(card) + ["Total: {score_text(card.total)}"] + queries(card.lines)
+  var rows = over_rows(card) + ["Total: {score_text(card.total)}"]
+  if stretch.out_of_step(card.lines) is some(found) { rows.push(hint_text(found)) }
+  rows + queries(card.lines)
+}
+
+fn hint_text(found: Stretch) -> Text {
+  by_a = Span { first: found.first, last: found.last }
+  by_b = Span { first: found.first + found.offset, last: found.last + found.offset }
+  "Out of step: A's balls {by_a} match B's {by_b}"
 }
 
 fn over_rows(card: Scorecard) -> List<Text> {

@@ -441,3 +441,133 @@ test "a move past the last ball number is a bad script" with scenarios {
       }
   })
 }
+
+test "a missed ball is pointed out, and mended by one move" with scenarios {
+  script = """
+    A records 1: 1 0 4 wd 2 out:Root 0 6 1
+    B records 1: 1 0 wd 2 out:Root 0 6 1
+    settle
+    show C
+    B moves 3-8 to 4
+    B records 3: 4
+    settle
+    show C
+    """
+
+  expect_played(script, """
+    A1 ball 1: 1
+    A2 ball 2: 0
+    A3 ball 3: 4
+    A4 ball 4: wd
+    A5 ball 5: 2
+    A6 ball 6: out:Root
+    A7 ball 7: 0
+    A8 ball 8: 6
+    A9 ball 9: 1
+    B1 ball 1: 1
+    B2 ball 2: 0
+    B3 ball 3: wd
+    B4 ball 4: 2
+    B5 ball 5: out:Root
+    B6 ball 6: 0
+    B7 ball 7: 6
+    B8 ball 8: 1
+    Card on C:
+      Over  Balls  Runs  Score  Deliveries
+         1  1-7       8    8/1  1 0 4? wd? 2? out:Root? 0?
+         2  8-9       7   15/1  6? 1
+      Total: 15/1 in 1.2 overs
+      Out of step: A's balls 4-9 match B's 3-8
+      Ball 3 is disputed: A3 says 4, B3 says wd (counting A3)
+      Ball 4 is disputed: A4 says wd, B4 says 2 (counting A4)
+      Ball 5 is disputed: A5 says 2, B5 says out:Root (counting A5)
+      Ball 6 is disputed: A6 says out:Root, B6 says 0 (counting A6)
+      Ball 7 is disputed: A7 says 0, B7 says 6 (counting A7)
+      Ball 8 is disputed: A8 says 6, B8 says 1 (counting A8)
+      Only A has ball 9
+    B9 ball 3: move 3-8 to 4-9
+    B10 ball 3: 4
+    Card on C:
+      Over  Balls  Runs  Score  Deliveries
+         1  1-7       8    8/1  1 0 4 wd 2 out:Root 0
+         2  8-9       7   15/1  6 1
+      Total: 15/1 in 1.2 overs
+    """)
+}
+
+test "of two slips, the card points out the one with more disputes" with scenarios {
+  script = """
+    A records 1: 1 2 3 4 6 0 wd nb 5 1 2 out:Pope
+    B records 1: 0 1 2 3 4 1 wd 0 wd nb 5 1 2 out:Pope
+    settle
+    show C
+    B undoes B12
+    show B
+    """
+
+  expect_played(script, """
+    A1 ball 1: 1
+    A2 ball 2: 2
+    A3 ball 3: 3
+    A4 ball 4: 4
+    A5 ball 5: 6
+    A6 ball 6: 0
+    A7 ball 7: wd
+    A8 ball 8: nb
+    A9 ball 9: 5
+    A10 ball 10: 1
+    A11 ball 11: 2
+    A12 ball 12: out:Pope
+    B1 ball 1: 0
+    B2 ball 2: 1
+    B3 ball 3: 2
+    B4 ball 4: 3
+    B5 ball 5: 4
+    B6 ball 6: 1
+    B7 ball 7: wd
+    B8 ball 8: 0
+    B9 ball 9: wd
+    B10 ball 10: nb
+    B11 ball 11: 5
+    B12 ball 12: 1
+    B13 ball 13: 2
+    B14 ball 14: out:Pope
+    Card on C:
+      Over  Balls  Runs  Score  Deliveries
+         1  1-6      16   16/0  1? 2? 3? 4? 6? 0?
+         2  7-14     12   28/2  wd nb? 5? 1? 2? out:Pope? 2 out:Pope
+      Total: 28/2 in 2.0 overs
+      Out of step: A's balls 6-12 match B's 8-14
+      Ball 1 is disputed: A1 says 1, B1 says 0 (counting A1)
+      Ball 2 is disputed: A2 says 2, B2 says 1 (counting A2)
+      Ball 3 is disputed: A3 says 3, B3 says 2 (counting A3)
+      Ball 4 is disputed: A4 says 4, B4 says 3 (counting A4)
+      Ball 5 is disputed: A5 says 6, B5 says 4 (counting A5)
+      Ball 6 is disputed: A6 says 0, B6 says 1 (counting A6)
+      Ball 8 is disputed: A8 says nb, B8 says 0 (counting A8)
+      Ball 9 is disputed: A9 says 5, B9 says wd (counting A9)
+      Ball 10 is disputed: A10 says 1, B10 says nb (counting A10)
+      Ball 11 is disputed: A11 says 2, B11 says 5 (counting A11)
+      Ball 12 is disputed: A12 says out:Pope, B12 says 1 (counting A12)
+      Only B has balls 13-14
+    B15 ball 12: undo B12
+    Card on B:
+      Over  Balls  Runs  Score  Deliveries
+         1  1-6      16   16/0  1? 2? 3? 4? 6? 0?
+         2  7-14     12   28/2  wd nb? 5? 1? 2? out:Pope 2 out:Pope
+      Total: 28/2 in 2.0 overs
+      Out of step: A's balls 1-4 match B's 2-5
+      Ball 1 is disputed: A1 says 1, B1 says 0 (counting A1)
+      Ball 2 is disputed: A2 says 2, B2 says 1 (counting A2)
+      Ball 3 is disputed: A3 says 3, B3 says 2 (counting A3)
+      Ball 4 is disputed: A4 says 4, B4 says 3 (counting A4)
+      Ball 5 is disputed: A5 says 6, B5 says 4 (counting A5)
+      Ball 6 is disputed: A6 says 0, B6 says 1 (counting A6)
+      Ball 8 is disputed: A8 says nb, B8 says 0 (counting A8)
+      Ball 9 is disputed: A9 says 5, B9 says wd (counting A9)
+      Ball 10 is disputed: A10 says 1, B10 says nb (counting A10)
+      Ball 11 is disputed: A11 says 2, B11 says 5 (counting A11)
+      Only A has ball 12
+      Only B has balls 13-14
+    """)
+}

@@ -1,6 +1,6 @@
 // Works out the overs and totals from a book. Nothing here is stored or sent: an undo has no runs
 // to subtract, because the card is always made afresh from the entries that stand.
-import ./book { Ball, Book, Entry }
+import ./book { Ball, Book, Entry, Scorer }
 import ./cricket { Delivery, balls_per_over }
 
 // One ball, with every entry that stands for it.
@@ -19,6 +19,10 @@ pub fn Line.counted_entry(self) -> read Entry {
   }
 
   @entries[0]
+}
+
+pub fn Line.latest_by(self, scorer: Scorer) -> read Entry? {
+  @entries.first_where(entry => entry.id.scorer == scorer)
 }
 
 pub fn Line.counted(self) -> read Delivery {
