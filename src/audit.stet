@@ -1,5 +1,5 @@
 // What a simulation checks of the nodes' books, which are listed by address.
-import ./book { Book, Record }
+import ./book { Ball, Book, Id, Record }
 import ./cricket { Delivery }
 import ./ground { Violation }
 import ./network { name_of }
@@ -43,6 +43,18 @@ pub fn common_card(books: [read Book]) -> Scorecard {
   }
 
   card
+}
+
+// The moves alone have put each entry on the ball that it was about. This comes before the last
+// corrections, which would hide a bad move by replacing the entries that it misplaced.
+pub fn check_entries_are_in_place(card: Scorecard, true_balls: Map<Id, Ball>) {
+  for line in card.lines {
+    for entry in line.entries {
+      if true_balls.get(entry.id) is some(ball) and ball != entry.ball {
+        fail Violation { message: "{entry.id} is about ball {ball}, but sits on ball {entry.ball}" }
+      }
+    }
+  }
 }
 
 // The card has every ball, and each entry on it is right, including those that don't count.

@@ -26,6 +26,7 @@ data Play {
 data Simulate {
   overs: Overs = 10,       // the length of the innings
   mistakes: Percent = 10,  // percentage of balls that each scorer gets wrong
+  slips: Percent = 0,      // percent chance at each ball that each scorer loses count
   crashes: Percent = 3,    // percent chance at each ball that each node crashes
   dropouts: Percent = 3,   // percent chance at each ball that each node is disconnected
   seed: u64 = 1,           // decides every random choice
@@ -51,7 +52,7 @@ fn Simulate.setup(self) -> Setup {
 }
 
 fn Simulate.plan(self) -> Plan {
-  Plan { overs: @overs, mistakes: @mistakes, crashes: @crashes, dropouts: @dropouts }
+  Plan { overs: @overs, mistakes: @mistakes, crashes: @crashes, dropouts: @dropouts, slips: @slips }
 }
 
 fn report_line(exit_code: u8, e: LineError) -> u8 {
@@ -74,7 +75,7 @@ fn simulate_innings(plan: Plan, setup: Setup) -> u8 {
     return io.report(1, "scorers: {system.unquoted_line("{violation}")}")
   }
 
-  for line in report.lines(outcome) { Console.print(line) }
+  for line in report.lines(plan, outcome) { Console.print(line) }
   0
 }
 

@@ -80,6 +80,7 @@ test "each option brings its own fault, which doesn't happen without it" with sc
     ("simulate --overs 2", "--crashes 50", "--crashes 0 --dropouts 50", " crashes\n"),
     ("simulate --overs 2", "--dropouts 50", "--dropouts 0 --crashes 50", " disconnects\n"),
     ("simulate --overs 2", "--mistakes 50", "--mistakes 0 --crashes 50", ": replace "),
+    ("simulate --overs 2", "--slips 50", "--slips 0 --crashes 50", ": move "),
   )
 
   with_tool(() => {
@@ -168,6 +169,19 @@ test "a simulation with nothing going wrong has two records for each ball" with 
       After 0 more records, every node shows 13/1 in 1.0 overs, which is what happened.
 
       """
+  })
+}
+
+test "a simulation with slips counts its moves after its records" with scenarios {
+  with_tool(() => {
+    run = run_command("simulate --overs 2 --slips 30 --trace")
+    lines = run.stdout.lines()
+    saved = lines.filter_map(line => line.cut_text(" saves ").1)
+    moves = Set.of(saved.filter(record => record.contains(": move "))).size
+    at = lines.find_where(line => line.starts_with("Records: ")) else panic("no count of records")
+    expect run.exit_code == 0 and moves > 0 and lines[at + 1] == "Moves: {moves}"
+    expect run_command("simulate --overs 1 --slips 1").stdout.contains("\nMoves: 0\n")
+    expect run_command("simulate --slips 101").exit_code == 2
   })
 }
 

@@ -1,5 +1,6 @@
 import ./network { Conditions }
 import ./samples { a, delivery }
+import ./book { Shift }
 
 type FewOvers = u16 where 1 <= it <= 3
 type FewNodes = Int where 2 <= it <= 4
@@ -14,12 +15,13 @@ test "every node ends with the true score, whatever goes wrong" (
   mistakes: Percent,
   crashes: Percent,
   dropouts: Percent,
+  slips: Percent,
   loss: Loss,
   repeat: Percent,
   max_delay: Lag,
 ) {
   setup = Setup { seed, nodes, conditions: Conditions { loss, repeat, max_delay } }
-  card = run(Plan { overs, mistakes, crashes, dropouts }, setup).final_card
+  card = run(Plan { overs, mistakes, crashes, dropouts, slips }, setup).final_card
   expect card.total.legal_balls == Int(overs) * 6 and card.overs.size == overs
   expect not card.lines.any(line => line.is_disputed())
 }
@@ -42,6 +44,33 @@ test "a long bad match has all the cases that the rules are for" {
   expect outcome.log.records.count((_, record) => record.target() is not none)
     > outcome.log.undone.size
   expect Scorecard.of(outcome.log).lines.any(line => line.is_disputed())
+}
+
+test "scorers who only lose count mend it by moves alone, even if their devices crash" {
+  setup = Setup {
+    seed: u64(each(0..5)),
+    conditions: Conditions { loss: 30, repeat: 30, max_delay: 20 },
+  }
+
+  plan = Plan { overs: 5, mistakes: 0, crashes: each(0, 50), dropouts: 10, slips: each(20, 100) }
+  outcome = run(plan, setup)
+  expect outcome.final_corrections == 0 and outcome.log.undone.is_empty()
+  expect outcome.log.records.any((_, record) => record.action is :move(_))
+}
+
+test "a long match with slips has moves each way, of many entries, and some that a crash hid" {
+  plan = Plan { overs: 40, mistakes: 20, crashes: 50, dropouts: 5, slips: 20 }
+  var simulation = Simulation.new(plan, Setup { conditions: Conditions { loss: 30, max_delay: 9 } })
+  simulation.play()
+  log = simulation.finish().log
+  moves = log.records.filter_map((_, record) => {
+    if record.action is :move(move) { move } else { none }
+  })
+
+  expect moves.any(move => move.shift.to > move.shift.first and move.landings.size > 5)
+  expect moves.any(move => move.shift.to < move.shift.first and move.landings.size > 5)
+  expect moves.size > simulation.accepted.count(record => record.action is :move(_))
+  expect log.records.any((id, record) => log.undone.has(id) and log.ball_of(record) != record.ball)
 }
 
 // An over in which nothing went wrong, just before it's checked.
@@ -88,4 +117,17 @@ test "a simulation notices when the corrected card isn't what was bowled" {
   var simulation = quiet_over()
   simulation.bowled.push(delivery("4"))
   expect verdict(simulation) == "the corrected card isn't what was bowled"
+}
+
+test "a simulation notices when an entry that it has to correct has become a move" {
+  var simulation = quiet_over()
+  move = simulation.ground.move(0, Shift { first: 1, last: 1, to: 2 })
+  for _ in 0..10 { simulation.jobs[1].push(:correct(move, 1, due: 0)) }
+  expect verdict(simulation) == "{move} was accepted as an entry, but is a move on B"
+}
+
+test "a simulation notices a misplaced entry, though the last corrections would replace it" {
+  var simulation = quiet_over()
+  _ = simulation.ground.move(0, Shift { first: 1, last: 1, to: 2 })
+  expect verdict(simulation) == "A1 is about ball 1, but sits on ball 2"
 }
