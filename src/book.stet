@@ -78,15 +78,34 @@ pub fn comes_before(first: Entry, second: Entry) -> Bool {
 // One move's say in where an entry sits.
 data Placing { by: Id, ball: Ball }
 
+spec fn is_in_order(placings: [Placing]) -> Bool {
+  every j in 0..placings.size {
+    every i in 0..j { placings[i].by.number <= placings[j].by.number }
+  }
+}
+
+fn insert_in_order(edit placings: List<Placing>, placing: Placing) {
+  proved require is_in_order(placings)
+
+  claim is_in_order(placings)
+  claim every other: Placing {
+    placings.has(other) == (other == placing or (old placings).has(other))
+  }
+
+  earlier = placings.find_last_where(other => other.by.number <= placing.by.number)
+  placings.insert(if earlier is some(at) { at + 1 } else { 0 }, placing)
+}
+
 // The two indexes let a node find an entry's ball without reading the whole log. Like the log, they
 // only grow, and they may name records that haven't arrived.
 pub type Book {
   pub readonly records: Map<Id, Record>,
   pub readonly undone: Set<Id>,
-  placings: Map<Id, List<Placing>>,  // By entry.
+  placings: Map<Id, List<Placing>>,  // By entry, with the latest move last.
 }
   claim every id, record in @records { record.id == id }
   claim every id: Id { @undone.has(id) == is_named_by_undo(@records, id) }
+  claim every _, listed in @placings { is_in_order(listed) }
   claim every id: Id {
     every placing: Placing {
       is_listed(@placings, id, placing) == puts(@records, placing.by, id, placing.ball)
@@ -131,7 +150,10 @@ pub fn Book.add(edit self, record: Record) -> ignorable Bool {
   if record.action is :move(move) {
     for landing in move.landings {
       id = Id { scorer: record.id.scorer, number: landing.number }
-      @placings.get_or_insert(id, []).push(Placing { by: record.id, ball: landing.ball })
+      insert_in_order(edit @placings.get_or_insert(id, []), Placing {
+        by: record.id,
+        ball: landing.ball,
+      })
     }
   }
 
@@ -184,14 +206,7 @@ pub fn Book.ball_of(self, record: Record) -> Ball {
   claim every ball: Ball { @sits_on(record, ball) == (ball == result) }
 
   placings = @placings.get(record.id) else return record.ball
-  var latest = 0, ball = record.ball
-  for placing in reverse placings {
-    if placing.by.number > latest and not @undone.has(placing.by) {
-      (latest, ball) = (placing.by.number, placing.ball)
-    }
-  }
-
-  ball
+  placings.last_where(placing => not @undone.has(placing.by))?.ball else record.ball
 }
 
 // An entry stands if its record is here, and no undo that names it is.
