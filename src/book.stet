@@ -96,6 +96,39 @@ fn insert_in_order(edit placings: List<Placing>, placing: Placing) {
   placings.insert(if earlier is some(at) { at + 1 } else { 0 }, placing)
 }
 
+fn index_move(edit placings: Map<Id, List<Placing>>, by: Id, move: Move) {
+  proved require every _, listed in placings { is_in_order(listed) }
+
+  claim every _, listed in placings { is_in_order(listed) }
+  claim lists_too(old placings, placings, by, move.landings)
+
+  for at, landing in move.landings {
+    invariant every _, listed in placings { is_in_order(listed) }
+    invariant lists_too(old placings, placings, by, move.landings[..at])
+
+    edit listed = placings.get_or_insert(Id { scorer: by.scorer, number: landing.number }, [])
+    insert_in_order(edit listed, Placing { by, ball: landing.ball })
+  }
+}
+
+// The index has gained these landings of one move, and nothing else.
+spec fn lists_too(
+  before: Map<Id, List<Placing>>,
+  after: Map<Id, List<Placing>>,
+  by: Id,
+  landings: [Landing],
+) -> Bool {
+  every id: Id {
+    every placing: Placing {
+      is_listed(after, id, placing)
+        == (is_listed(before, id, placing)
+          or (placing.by == by
+            and by.scorer == id.scorer
+            and landings.has(Landing { number: id.number, ball: placing.ball })))
+    }
+  }
+}
+
 // The two indexes let a node find an entry's ball without reading the whole log. Like the log, they
 // only grow, and they may name records that haven't arrived.
 pub type Book {
@@ -147,16 +180,7 @@ pub fn Book.add(edit self, record: Record) -> ignorable Bool {
   if @records.has(record.id) { return false }
   @records[record.id] = record
   if record.target() is some(target) { @undone.add(target) }
-  if record.action is :move(move) {
-    for landing in move.landings {
-      id = Id { scorer: record.id.scorer, number: landing.number }
-      insert_in_order(edit @placings.get_or_insert(id, []), Placing {
-        by: record.id,
-        ball: landing.ball,
-      })
-    }
-  }
-
+  if record.action is :move(move) { index_move(edit @placings, record.id, move) }
   true
 }
 
@@ -242,10 +266,42 @@ pub fn Book.standing(self) -> List<Entry> {
   entries
 }
 
-// Works out a move of the scorer's own entries that stand in a range, unless there are none.
+// A move takes the scorer's own entries that stand in its range.
+pub spec fn Book.would_take(self, scorer: Scorer, shift: Shift, id: Id) -> Bool {
+  id.scorer == scorer
+    and @records.get(id) is some(record)
+    and record.action is :enter(_) | :replace(_, _)
+    and not @is_undone(id)
+    and shift.first <= @ball_of(record) <= shift.last
+}
+
+pub spec fn Book.would_land(self, scorer: Scorer, shift: Shift, landing: Landing) -> Bool {
+  id = Id { scorer, number: landing.number }
+  @would_take(scorer, shift, id)
+    and @records.get(id) is some(record)
+    and Int(landing.ball) - @ball_of(record) == Int(shift.to) - shift.first
+}
+
+// Works out a move as things stand in this book, unless it would take nothing.
 pub fn Book.move_of(self, scorer: Scorer, shift: Shift) -> Move? {
+  claim (result is not none) == any id: Id { @would_take(scorer, shift, id) }
+  claim if result is some(move) {
+    move.shift == shift and every landing: Landing {
+      move.landings.has(landing) == @would_land(scorer, shift, landing)
+    }
+  }
+
   var landings = List<Landing>()
   for id, record in @records {
+    invariant every landing: Landing {
+      landings.has(landing)
+        == (@would_land(scorer, shift, landing)
+          and not _rest.has(Id { scorer, number: landing.number }))
+    }
+
+    invariant landings.is_empty()
+      == every other: Id { _rest.has(other) or not @would_take(scorer, shift, other) }
+
     if id.scorer != scorer or record.delivery() is none { continue }
     ball = @ball_of(record)
     if shift.covers(ball) and not @undone.has(id) {
@@ -260,6 +316,25 @@ pub proof fn same_records_same_entries(ours: Book, theirs: Book) {
   require ours.records == theirs.records  // In any order.
 
   claim ours.standing() == theirs.standing()
+
+  prove every id: Id { ours.is_undone(id) == theirs.is_undone(id) }
+  prove every by: Id {
+    every id: Id {
+      every ball: Ball { ours.moves(by, id, ball) == theirs.moves(by, id, ball) }
+    }
+  }
+
+  prove every id: Id {
+    every number: Int {
+      ours.is_unmoved_since(id, number) == theirs.is_unmoved_since(id, number)
+    }
+  }
+
+  prove every record: Record {
+    every ball: Ball { ours.sits_on(record, ball) == theirs.sits_on(record, ball) }
+  }
+
+  prove every entry: Entry { ours.stands(entry) == theirs.stands(entry) }
 
   same_members_sorted(ours.standing(), theirs.standing(), comes_before)
 }
