@@ -178,11 +178,12 @@ pub fn Ground.undo(edit self, address: Address, target: Id, replacement: Deliver
   claim if (old self).can_undo(address, target, replacement) { succeeds }
   claim every held: Record {
     if succeeds and held.id == target and (old self).has_saved(address, held) {
-      accepts(old self, self, address, Record {
-        id: result,
-        ball: (old self).book(address).ball_of(held),
-        action: undoing(target, replacement),
-      })
+      (old @devices).get(address)?.node is some(running)
+        and accepts(old self, self, address, Record {
+          id: result,
+          ball: running.book.ball_of(held),
+          action: undoing(target, replacement),
+        })
     }
   }
 
@@ -198,8 +199,35 @@ pub fn Ground.undo(edit self, address: Address, target: Id, replacement: Deliver
   @accept(address, :undo(target, replacement))
 }
 
+// Its node also has an entry to move.
+pub spec fn Ground.can_move(self, address: Int, shift: Shift) -> Bool {
+  @can_write(address)
+    and @devices.get(address) is some(device)
+    and device.node is some(running)
+    and running.can_move(shift)
+}
+
+// The record is this move, as things stand on the device.
+pub spec fn Ground.would_write(self, address: Int, shift: Shift, record: Record) -> Bool {
+  @devices.get(address) is some(device)
+    and device.node is some(running)
+    and running.scorer == record.id.scorer
+    and record.ball == shift.first
+    and record.action is :move(move)
+    and running.book.would_make(record.id.scorer, shift, move)
+}
+
 // Returns and fails as `record` does.
 pub fn Ground.move(edit self, address: Address, shift: Shift) -> Id {
+  claim if (old self).can_move(address, shift) { succeeds }
+  claim if succeeds {
+    any record: Record {
+      record.id == result
+        and accepts(old self, self, address, record)
+        and (old self).would_write(address, shift, record)
+    }
+  }
+
   @accept(address, :move(shift))
 }
 
@@ -359,6 +387,13 @@ fn Ground.carry_out(edit self, address: Address, event: Event, sender: Address?)
 
   claim if succeeds {
     every record in result { @has_saved(address, record) }
+  }
+
+  claim if event is :move(shift) {
+    (if (old self).can_move(address, shift) { succeeds and @is_up(address) })
+      and if succeeds and @is_up(address) {
+        result is [record] and (old self).would_write(address, shift, record)
+      }
   }
 
   node_count = @devices.size

@@ -198,10 +198,41 @@ pub fn Node.undo(edit self, target: Id, replacement: Delivery?) -> Output {
   )
 }
 
+// A move was written as things stood on this node, to be saved and shared.
+pub spec fn writes_move(before: Node, after: Node, output: Output, shift: Shift) -> Bool {
+  output.saves is [record]
+    and record.action is :move(move)
+    and before.book.would_make(record.id.scorer, shift, move)
+    and writes(before, after, output, shift.first, record.action)
+}
+
+pub spec fn Node.can_move(self, shift: Shift) -> Bool {
+  @scorer is some(scorer) and any id: Id { @book.would_take(scorer, shift, id) }
+}
+
 pub fn Node.move(edit self, shift: Shift) -> Output {
+  claim succeeds == (old self).can_move(shift)
+  claim if succeeds {
+    writes_move(old self, self, result, shift)
+  } else {
+    identical(self, old self)
+  }
+
+  claim if succeeds and result.saves is [record] and not (old @book).is_undone(record.id) {
+    book.shifts(old @book, @book, record.id.scorer, shift)
+  }
+
   scorer = @scorer else fail Refusal.not_a_scorer
   move = @book.move_of(scorer, shift) else fail Refusal.nothing_to_move
-  @write(shift.first, :move(move))
+  spec before = @book
+  output = @write(shift.first, :move(move))
+  prove if not before.is_undone(output.saves[0].id) {
+    book.shifts(before, @book, scorer, shift)
+  } by {
+    book.a_new_move_shifts(before, @book, output.saves[0], shift)
+  }
+
+  output
 }
 
 // Nobody acknowledges or resends. Instead each node asks for what it lacks, as soon as it starts
@@ -321,6 +352,11 @@ pub fn Node.step(edit self, event: Event) -> Output {
   // Hosts call this, so what's proved of catching up has to hold here too.
   claim if event is :tick { succeeds and ticks(old self, self, result) }
   claim if event is :receive(message) { succeeds and handles(@book, message, result) }
+
+  claim if event is :move(shift) {
+    succeeds == (old self).can_move(shift)
+      and if succeeds { writes_move(old self, self, result, shift) }
+  }
 
   // A node only gains a record by being sent it or by writing it, and only sends what it holds.
   claim if succeeds {
