@@ -389,6 +389,19 @@ fn Ground.carry_out(edit self, address: Address, event: Event, sender: Address?)
     every record in result { @has_saved(address, record) }
   }
 
+  claim if event is :undo(target, replacement)
+      and (old self).can_undo(address, target, replacement) {
+    succeeds and @is_up(address)
+  }
+
+  claim if event is :undo(target, replacement) and succeeds and @is_up(address) {
+    (old @devices).get(address)?.node is some(running)
+      and running.book.records.get(target) is some(held)
+      and result is [record]
+      and record.ball == running.book.ball_of(held)
+      and record.action == undoing(target, replacement)
+  }
+
   claim if event is :move(shift) {
     (if (old self).can_move(address, shift) { succeeds and @is_up(address) })
       and if succeeds and @is_up(address) {

@@ -2,6 +2,7 @@
 // It has no disk or network of its own: each step returns an Output for its host to carry out.
 import ./book { Action, Ball, Book, Id, Record, Scorer, Shift }
 import ./cricket { Delivery }
+import ./moving
 import ./scorecard { Scorecard }
 
 // A record number for each scorer.
@@ -173,13 +174,14 @@ pub spec fn is_undoable(record: Record, replacement: Delivery?) -> Bool {
   record.action is :enter(_) | :replace(_, _) or (record.action is :move(_) and replacement is none)
 }
 
+pub spec fn Node.can_undo(self, target: Id, replacement: Delivery?) -> Bool {
+  @scorer is not none and @book.records.get(target) is some(held) and is_undoable(held, replacement)
+}
+
 // A scorer may undo either scorer's entry or move, even one that's undone already. But it has to be
 // on this device, or a mistyped identity would lie in wait for a record that hasn't been written.
 pub fn Node.undo(edit self, target: Id, replacement: Delivery?) -> Output {
-  claim succeeds
-    == (old @scorer is not none
-      and (old @book).records.get(target) is some(held)
-      and is_undoable(held, replacement))
+  claim succeeds == (old self).can_undo(target, replacement)
   claim if fails { identical(self, old self) }
   claim if succeeds and (old @book).records.get(target) is some(held) {
     writes(old self, self, result, (old @book).ball_of(held), undoing(target, replacement))
@@ -219,7 +221,7 @@ pub fn Node.move(edit self, shift: Shift) -> Output {
   }
 
   claim if succeeds and result.saves is [record] and not (old @book).is_undone(record.id) {
-    book.shifts(old @book, @book, record.id.scorer, shift)
+    moving.shifts(old @book, @book, record.id.scorer, shift)
   }
 
   scorer = @scorer else fail Refusal.not_a_scorer
@@ -227,9 +229,9 @@ pub fn Node.move(edit self, shift: Shift) -> Output {
   spec before = @book
   output = @write(shift.first, :move(move))
   prove if not before.is_undone(output.saves[0].id) {
-    book.shifts(before, @book, scorer, shift)
+    moving.shifts(before, @book, scorer, shift)
   } by {
-    book.a_new_move_shifts(before, @book, output.saves[0], shift)
+    moving.a_new_move_shifts(before, @book, output.saves[0], shift)
   }
 
   output
@@ -352,6 +354,10 @@ pub fn Node.step(edit self, event: Event) -> Output {
   // Hosts call this, so what's proved of catching up has to hold here too.
   claim if event is :tick { succeeds and ticks(old self, self, result) }
   claim if event is :receive(message) { succeeds and handles(@book, message, result) }
+
+  claim if event is :undo(target, replacement) {
+    succeeds == (old self).can_undo(target, replacement)
+  }
 
   claim if event is :move(shift) {
     succeeds == (old self).can_move(shift)
