@@ -38,7 +38,7 @@ None.
   A's lowest first ball, then B's. It changes no total, and hides no dispute.
 - With `--slips`, simulated scorers miss balls or enter them twice, and mend that later by moves.
   `Moves:` is then printed even if it's 0, and `Records:` includes the moves.
-- An undo is final. To bring a ball or a move back, make it again.
+- An undo is final. To bring a ball back, record it again, and likewise for a move.
 - A last ball whose entries are all undone leaves the card with no remark.
 - An undo takes out one record, and not the ball: the other scorer's entry for that ball still counts.
 - A scorer can only undo an entry or a move that's on their device. It may be undone already.

@@ -8,6 +8,7 @@ while nodes crash and restart.
     stet build                              # writes tmp/main
     tmp/main simulate                       # a random innings, with mistakes and faults
     tmp/main simulate --overs 50 --loss 60 --nodes 5 --seed 7
+    tmp/main simulate --slips 5             # scorers also lose count, and mend it by moves
     tmp/main play examples/dispute.txt      # a script
     printf 'A records 1: 4 wd\nB records 1: 6 wd\nsettle\nshow C\n' | tmp/main play
 
@@ -27,8 +28,9 @@ script or the nodes break a rule, and 2 for a bad script or option.
 | Line | What happens |
 |-|-|
 | `A records 7: 0 4 wd` | A records balls 7, 8 and 9. Each record gets an identity, such as A3, which is printed. |
-| `B undoes A3` | B undoes a record, which may be either scorer's. |
-| `B undoes A3: nb` | The same, with a replacement for that ball. |
+| `B undoes A3` | B undoes an entry or a move, which may be either scorer's. |
+| `B undoes A3: nb` | B undoes an entry, with a replacement for the ball where B's device has it. |
+| `B moves 10-127 to 11` | B's own entries on balls 10 to 127 go to 11 to 128. For one ball, write `B moves 3 to 5`. |
 | `disconnect B`, `connect B` | B leaves or joins the network. It works in either state. |
 | `crash B`, `restart B` | B loses its memory, or starts again from its disk. |
 | `wait 10` | Ten ticks pass. Messages only move during `wait` and `settle`. |
@@ -39,11 +41,45 @@ A delivery is up to three parts joined by `+`, in this order: `wd` or `nb`, the 
 `out:NAME`. So `nb+4` is worth five runs, and `1+out:Root` is a single and a wicket. `#` begins a
 comment. A script's network is perfect unless you give `--loss`, `--repeat` or `--delay`.
 
+## When a scorer loses count
+Here B misses ball 3, so each later entry is one ball early:
+
+    A records 1: 1 0 4 wd 2 out:Root 0 6 1
+    B records 1: 1 0 wd 2 out:Root 0 6 1
+    settle
+    show C
+
+The card points that out after the total, and goes on to list all six disputes:
+
+      Total: 15/1 in 1.2 overs
+      Out of step: A's balls 4-9 match B's 3-8
+      Ball 3 is disputed: A3 says 4, B3 says wd (counting A3)
+
+One move makes room for the missed ball, and then no dispute is left:
+
+    B moves 3-8 to 4
+    B records 3: 4
+
+Move first, or the move takes the new entry too. For a ball that was entered twice, move the second
+entry and all that follow back by one, so that it lands on the first. A wrong move can be undone.
+
+"Out of step" is only a hint, and changes no total. Its limits:
+- It needs a run of A's consecutive balls that equals a run of B's, 1 to 6 balls earlier or later,
+  with at least four of A's disputed. So it misses a count that's out by more than six, a slip in the
+  last few balls, and one among deliveries that are mostly alike.
+- It compares each scorer's latest entry for a ball. A mistake or a gap ends a run, so the run may
+  start well after the slip, or stop short of the last ball to move.
+- It names one run, the one with the most disputes. Mend that, and the card may show another.
+- It doesn't say who slipped, and runs can match by chance. If both slip alike, nothing shows.
+
 ## How it works
 - **The log** (src/book.stet) is a set of records that only grows. An undo is a record too, and an
   entry stands if no undo names it, so neither repeats nor the order of arrival matter.
 - **Entries are matched and ordered by ball number.** Ball 7 is the seventh one bowled, counting
   wides and no-balls, so correcting an earlier ball never renumbers it.
+- **A move** is one record that lists the entries it took and the ball where each goes. An entry
+  sits where the latest move that took it, and isn't undone, put it, so repeats and the order of
+  arrival don't matter here either. Making a move reads the log once, however wide its range.
 - **The card** (src/scorecard.stet) is worked out afresh from the entries that stand. If a ball's
   entries differ, the card shows them all, and counts A's until a scorer undoes the wrong one. It
   also lists the balls that only one scorer has, and earlier ones that nobody has.
@@ -53,10 +89,10 @@ comment. A script's network is perfect unless you give `--loss`, `--repeat` or `
 
 ## What's proved
 **The card**
-- Two nodes that hold the same records, in any order, work out the same overs, totals and disputes.
+- Two nodes that hold the same records, moves included, in any order, work out the same overs, totals and disputes.
 - The entries on a card are exactly those whose record is held and is named by no undo that's held,
   however many undos name it and whichever came first.
-- Of the entries that have the same ball number, just one counts: A's latest, or else B's latest.
+- Of the entries that sit on the same ball, just one counts: A's latest, or else B's latest.
   The runs and wickets are those that count, plus a run for each wide or no-ball. A ball that the
   scorers give two different numbers counts twice.
 - Every over ends on its sixth legal delivery, except that the last may be unfinished.
@@ -67,11 +103,22 @@ comment. A script's network is perfect unless you give `--loss`, `--repeat` or `
   quotes them both. The proof stops at that row: the words for each entry, and printing the row, are
   only tested.
 
+**Moves**
+- A move takes just its scorer's own entries that stand in its range on that device. A scorer's
+  node refuses it exactly when there are none, and a scoreboard always does.
+- On the node that makes it, each of those goes the move's distance, once, and nothing else moves.
+  That's given that no undo names the move before it's made.
+- On any node, whatever has arrived and however often, each entry is on one ball: where the latest
+  move that took it, and isn't undone, put it, or else where it was recorded.
+- Gaining a move, or the undo of one that's held, never loses, changes or brings back an entry.
+- An undo or a replacement of an entry is for the ball where that device has the entry.
+
 **Crashes.** These hold at the simulated ground (src/ground.stet) after any mix of steps, lost and
 repeated messages, and crashes, even partway through a step. Its disks write whole records in
 order, and keep them. Any other host has to save before it sends, as this one does.
-- A scorer's device that's running, and doesn't crash meanwhile, accepts any delivery, and an undo
-  of any entry that it holds. What it accepts is on its disk, under an identity that no device had.
+- A scorer's device that's running, and doesn't crash meanwhile, accepts any delivery, an undo of
+  any entry or move that it holds, and any move with something to take. What it accepts is on its
+  disk, under an identity that no device had.
 - No disk loses a record, and a running node, restarted or not, holds just what's on its disk.
 - A record is on its author's disk before it's in any message or on any other disk.
 - No identity names two records, on one device or on two.
@@ -88,8 +135,9 @@ order, and keep them. Any other host has to save before it sends, as this one do
 - `settle` only succeeds once the nodes that are up and connected hold the same records. If they
   still don't after far longer than the network could explain, the run ends with 1.
 - `simulate` (src/audit.stet) also ends with 1 unless each record's author holds it too, every node
-  has every accepted record unchanged and the same card, and the corrected card has every ball that
-  was bowled and no wrong entry.
+  has every accepted record unchanged and the same card, the moves have put every accepted entry
+  that stands on the ball that it was about, and the corrected card has every ball that was bowled
+  and no wrong entry.
 
 The tests make each of these checks fail, by giving it bad books or too little time.
 
@@ -98,5 +146,7 @@ The tests make each of these checks fail, by giving it bad books or too little t
   happen on a bad network, and all nodes end up with every record.
 - The printed text of cards and logs, that only disputed balls are listed as disputed, and the lists
   of balls that one scorer or nobody has.
+- The "Out of step" hint, which is compared with a search of every pair of balls.
+- That no undo names a move before it's made. Nodes are compared with a paper book amid faults.
 - Reading scripts and options, the network's odds, and the simulated innings and scorers.
 - That `settle` stops as soon as the nodes agree, and that its ticks don't slow as the log grows.
