@@ -40,7 +40,8 @@ None.
   `Moves:` is then printed even if it's 0, and `Records:` includes the moves.
 - An undo is final. To bring a ball back, record it again, and likewise for a move.
 - A last ball whose entries are all undone leaves the card with no remark.
-- An undo takes out one record, and not the ball: the other scorer's entry for that ball still counts.
+- An undo takes out one record, and not the ball: the other scorer's entry for that ball still
+  counts.
 - A scorer can only undo an entry or a move that's on their device. It may be undone already.
 - Undoing a replacement takes out the replacement, and doesn't bring back what it replaced.
 - A scorer may record a ball twice. It counts once, and if the two differ, that's a dispute. During

@@ -65,8 +65,8 @@ entry and all that follow back by one, so that it lands on the first. A wrong mo
 
 "Out of step" is only a hint, and changes no total. Its limits:
 - It needs a run of A's consecutive balls that equals a run of B's, 1 to 6 balls earlier or later,
-  with at least four of A's disputed. So it misses a count that's out by more than six, a slip in the
-  last few balls, and one among deliveries that are mostly alike.
+  with at least four of A's disputed. So it misses a count that's out by more than six, a slip in
+  the last few balls, and one among deliveries that are mostly alike.
 - It compares each scorer's latest entry for a ball. A mistake or a gap ends a run, so the run may
   start well after the slip, or stop short of the last ball to move.
 - It names one run, the one with the most disputes. Mend that, and the card may show another.
@@ -89,7 +89,8 @@ entry and all that follow back by one, so that it lands on the first. A wrong mo
 
 ## What's proved
 **The card**
-- Two nodes that hold the same records, moves included, in any order, work out the same overs, totals and disputes.
+- Two nodes that hold the same records, moves included, in any order, work out the same overs,
+  totals and disputes.
 - The entries on a card are exactly those whose record is held and is named by no undo that's held,
   however many undos name it and whichever came first.
 - Of the entries that sit on the same ball, just one counts: A's latest, or else B's latest.
