@@ -1,7 +1,9 @@
 # Notes
 
 ## Open questions
-None.
+- May a folded line hide an entry? It gives only each scorer's latest, in place of the balls' own
+  lines. But a scorer may have two entries that differ on one of those balls, and rule 4 says that
+  both are shown. For now the rule wins: the run is folded, and that ball keeps its own line too.
 
 ## Rules that must always hold
 1. Devices that hold the same records, moves included, show the same card.
@@ -15,6 +17,9 @@ None.
 8. A move shifts each entry that it took exactly once, and no other, however messages repeat,
    whichever arrives first, and whenever a device crashes.
 9. Moving never loses, changes or brings back an entry.
+10. A folded line covers only balls that are disputed, and its deliveries line up with them, one for
+    each ball from each scorer.
+11. Folding changes no over, total or hint.
 
 ## Other rules
 - A log is one innings, with one running total. It doesn't end at ten wickets or at any number of
@@ -36,6 +41,11 @@ None.
 - The card says "Out of step" if a stretch of A's balls equals one of B's that's 1 to 6 balls away,
   and at least four of A's are disputed. It names the stretch with the most disputes, and ties go to
   A's lowest first ball, then B's. It changes no total, and hides no dispute.
+- Three or more consecutive balls on which A's latest entry differs from B's are folded into one
+  line, which gives those entries. A ball where the latest entries agree, or that only one of us
+  has, ends the run, even if an earlier entry makes it a dispute.
+- A folded ball keeps its own line only if one scorer's entries for it differ from each other. That
+  line comes after the folded one.
 - With `--slips`, simulated scorers miss balls or enter them twice, and mend that later by moves.
   `Moves:` is then printed even if it's 0, and `Records:` includes the moves.
 - An undo is final. To bring a ball back, record it again, and likewise for a move.
