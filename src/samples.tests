@@ -1,5 +1,5 @@
 // Short ways to write records in tests.
-import ./book { Ball, Book, Id, Record, Shift }
+import ./book { Ball, Book, Id, Record, Scorer, Shift }
 import ./cricket { Delivery }
 
 pub fn a(number: Int) -> Id { Id { scorer: :a, number } }
@@ -23,6 +23,18 @@ pub fn replaced(id: Id, ball: Ball, target: Id, word: Str) -> Record {
 pub fn moved(id: Id, held: [Record], first: Ball, last: Ball, to: Ball) -> Record {
   move = book_of(held).move_of(id.scorer, Shift { first, last, to }) else panic("nothing to move")
   Record { id, ball: first, action: :move(move) }
+}
+
+// A scorer's entries from ball 1, where "-" is a ball that they don't have.
+pub fn sheet(scorer: Scorer, words: Str) -> List<Record> {
+  var records = List<Record>()
+  for at, word in words.words().list() {
+    if word != "-" {
+      records.push(entered(Id { scorer, number: at + 1 }, u32(at + 1), word))
+    }
+  }
+
+  records
 }
 
 pub fn book_of(records: [Record]) -> Book {

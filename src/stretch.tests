@@ -1,18 +1,6 @@
 import ./book { Id, Record, Scorer }
-import ./samples { a, b, book_of, entered, moved }
+import ./samples { a, b, book_of, entered, moved, sheet }
 import ./scorecard { Scorecard }
-
-// A scorer's entries from ball 1, where "-" is a ball that they don't have.
-fn sheet(scorer: Scorer, words: Str) -> List<Record> {
-  var records = List<Record>()
-  for at, word in words.words().list() {
-    if word != "-" {
-      records.push(entered(Id { scorer, number: at + 1 }, u32(at + 1), word))
-    }
-  }
-
-  records
-}
 
 fn hint_for(records: [Record]) -> Stretch? { out_of_step(Scorecard.of(book_of(records)).lines) }
 
