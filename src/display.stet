@@ -1,6 +1,7 @@
 // What a node shows: its scorecard, and the log behind it.
 import unicode
 import ./book { Book, Entry, Record, Scorer, Shift }
+import ./folding { Run }
 import ./node { Message }
 import ./scorecard { Line, Over, Score, Scorecard }
 import ./stretch { Stretch }
@@ -15,8 +16,8 @@ pub fn section(title: Str, lines: [Text]) -> List<Text> {
 }
 
 pub fn card_lines(card: Scorecard) -> List<Text> {
-  claim every line in card.lines {
-    if line.is_disputed() { result.has(dispute_text(line)) }
+  claim every run in folding.runs_of(card.lines) {
+    every row in run_rows(run) { result.has(row) }
   }
 
   var rows = over_rows(card) + ["Total: {score_text(card.total)}"]
@@ -51,11 +52,11 @@ fn mark(line: Line) -> Text {
 // What the scorers should look into. A ball that one of them missed, or has struck out while the
 // other hasn't, is a disagreement too, though it may only be a record that's still on its way.
 fn queries(lines: [Line]) -> List<Text> {
-  claim every line in lines {
-    if line.is_disputed() { result.has(dispute_text(line)) }
+  claim every run in folding.runs_of(lines) {
+    every row in run_rows(run) { result.has(row) }
   }
 
-  var found = lines.filter(line => line.is_disputed()).map(dispute_text)
+  var found = folding.runs_of(lines).flat_map(run_rows)
   for scorer in Scorer.all {
     alone = lines.filter(line => line.entries.all(entry => entry.id.scorer == scorer))
     if not alone.is_empty() {
@@ -66,6 +67,21 @@ fn queries(lines: [Line]) -> List<Text> {
   gaps = gaps_in(lines)
   if not gaps.is_empty() { found.push("Nobody has {balls_text(gaps)}") }
   found
+}
+
+fn run_rows(run: Run) -> List<Text> {
+  singles = run.listed_singly().map(dispute_text)
+  if run.is_folded() { [folded_text(run)] + singles } else { singles }
+}
+
+fn folded_text(run: Run) -> Text {
+  sides = "{version_text(run, :a)}, {version_text(run, :b)}"
+  "Balls {run.first()}-{run.last()} are disputed: {sides} (counting A)"
+}
+
+fn version_text(run: Run, scorer: Scorer) -> Text {
+  words = run.version_by(scorer).map(delivery => delivery.notation())
+  "{scorer.letter} says {words.join(" ")}"
 }
 
 fn dispute_text(line: Line) -> Text {

@@ -48,6 +48,16 @@ test "a dispute lists every entry, and counts A's latest or else B's latest" {
     """)
 }
 
+test "an entry that a folded row leaves out is still shown, unless it says the same" {
+  later = [entered(a(4), 1, "1"), entered(b(4), 2, "wd"), entered(a(5), 3, "6")]
+  expect shown(samples.sheet(:a, "1 2 3") + samples.sheet(:b, "0 0 0") + later).ends_with("""
+    Total: 9/0 in 0.3 overs
+    Balls 1-3 are disputed: A says 1 2 6, B says 0 wd 0 (counting A)
+    Ball 2 is disputed: A2 says 2, B4 says wd, B2 says 0 (counting A2)
+    Ball 3 is disputed: A5 says 6, A3 says 3, B3 says 0 (counting A5)
+    """)
+}
+
 test "a ball that one scorer strikes out and the other keeps is shown" {
   expect shown([entered(a(1), 1, "4"), entered(b(1), 1, "4"), undid(a(2), 1, a(1))])
     .ends_with("Total: 4/0 in 0.1 overs\nOnly B has ball 1")
@@ -144,12 +154,31 @@ fn balls_listed(card: Str, heading: Str) -> List<Int> {
   balls
 }
 
+fn disagree_at(sheets: Sheets, at: Int) -> Bool {
+  sheets.get(at) is some((some(by_a), some(by_b))) and by_a != by_b
+}
+
+// Looks both ways from one ball, and returns where its run starts and the run's row, if it's
+// folded.
+fn folded_around(sheets: Sheets, at: Int) -> (Int, Text)? {
+  var first = at, last = at
+  while disagree_at(sheets, first - 1) { first -= 1 }
+  while disagree_at(sheets, last + 1) { last += 1 }
+  if not disagree_at(sheets, at) or last - first < 2 { return none }
+
+  by_a = sheets[first..=last].filter_map(sheet => sheet.0).map(word => word.text).join(" ")
+  by_b = sheets[first..=last].filter_map(sheet => sheet.1).map(word => word.text).join(" ")
+  (first, "Balls {first + 1}-{last + 1} are disputed: A says {by_a}, B says {by_b} (counting A)")
+}
+
 test "every disagreement is printed, and nothing else is queried" (sheets: Sheets) {
   var disputes = List<Text>(), only_a = List<Int>(), only_b = List<Int>(), nobody = List<Int>()
   for at, sheet in sheets {
     ball = at + 1
     match sheet {
-      (some(by_a), some(by_b)) => if by_a != by_b {
+      (some(by_a), some(by_b)) => if folded_around(sheets, at) is some((first, row)) {
+        if first == at { disputes.push(row) }
+      } else if by_a != by_b {
         sides = "A{ball} says {by_a.text}, B{ball} says {by_b.text}"
         disputes.push("Ball {ball} is disputed: {sides} (counting A{ball})")
       }
@@ -160,8 +189,48 @@ test "every disagreement is printed, and nothing else is queried" (sheets: Sheet
   }
 
   card = shown(records_of(sheets))
-  expect card.lines().filter(row => row.starts_with("Ball ")).join("\n") == disputes.join("\n")
+  expect card.lines().filter(row => row.starts_with("Ball")).join("\n") == disputes.join("\n")
   expect balls_listed(card, "Only A has") == only_a
   expect balls_listed(card, "Only B has") == only_b
   expect balls_listed(card, "Nobody has") == nobody
+}
+
+type Place = Int where 0 <= it < 12
+
+test "folding hides no entry, however often a ball is recorded" (
+  written: [(Word, Word); 12],
+  changes: List<(Scorer, Place, Word?)>,
+) {
+  // Each scorer's entries for each ball, oldest first.
+  var balls = written.map(((by_a, by_b)) => [List.filled(1, by_a), List.filled(1, by_b)])
+  for (scorer, at, change) in changes.first_items(10) {
+    edit words = balls[at][Int(scorer)]
+    if change is some(word) { words.push(word) } else { words.clear() }
+  }
+
+  latest: Sheets = balls.map(ball => (ball[0].last(), ball[1].last()))
+  var records = List<Record>(), disputes = List<Text>()
+  for at, ball in balls {
+    var sides = List<Text>()
+    for scorer in [Scorer.b, Scorer.a] {
+      for word in ball[Int(scorer)] {
+        id = book.Id { scorer, number: records.size + 1 }
+        records.push(entered(id, u32(at + 1), word.text))
+        sides.insert(0, "{id} says {word.text}")
+      }
+    }
+
+    if folded_around(latest, at) is some((first, row)) {
+      if first == at { disputes.push(row) }
+      if ball.all(words => Set.of(words).size == 1) { continue }
+    }
+
+    if Set.of(ball[0] + ball[1]).size > 1 {
+      counted = sides[0].cut(' ').0
+      disputes.push("Ball {at + 1} is disputed: {sides.join(", ")} (counting {counted})")
+    }
+  }
+
+  rows = shown(records).lines().filter(row => row.starts_with("Ball")).join("\n")
+  expect rows == disputes.join("\n")
 }

@@ -259,9 +259,7 @@ test "a ball that was entered twice is mended by moving the rest back onto it" w
       Over  Balls  Runs  Score  Deliveries
          1  1-6      17   17/0  1 4 4? 0? 6? 2
       Total: 17/0 in 1.0 overs
-      Ball 3 is disputed: A3 says 4, B3 says 0 (counting A3)
-      Ball 4 is disputed: A4 says 0, B4 says 6 (counting A4)
-      Ball 5 is disputed: A5 says 6, B5 says 2 (counting A5)
+      Balls 3-5 are disputed: A says 4 0 6, B says 0 6 2 (counting A)
       Only A has ball 6
     A7 ball 3: move 3-4294967295 to 2-4294967294
     A8 ball 6: 3
@@ -492,12 +490,7 @@ test "a missed ball is pointed out, and mended by one move" with scenarios {
          2  8-9       7   15/1  6? 1
       Total: 15/1 in 1.2 overs
       Out of step: A's balls 4-9 match B's 3-8
-      Ball 3 is disputed: A3 says 4, B3 says wd (counting A3)
-      Ball 4 is disputed: A4 says wd, B4 says 2 (counting A4)
-      Ball 5 is disputed: A5 says 2, B5 says out:Root (counting A5)
-      Ball 6 is disputed: A6 says out:Root, B6 says 0 (counting A6)
-      Ball 7 is disputed: A7 says 0, B7 says 6 (counting A7)
-      Ball 8 is disputed: A8 says 6, B8 says 1 (counting A8)
+      Balls 3-8 are disputed: A says 4 wd 2 out:Root 0 6, B says wd 2 out:Root 0 6 1 (counting A)
       Only A has ball 9
     B9 ball 3: move 3-8 to 4-9
     B10 ball 3: 4
@@ -552,17 +545,8 @@ test "of two slips, the card points out the one with more disputes" with scenari
          2  7-14     12   28/2  wd nb? 5? 1? 2? out:Pope? 2 out:Pope
       Total: 28/2 in 2.0 overs
       Out of step: A's balls 6-12 match B's 8-14
-      Ball 1 is disputed: A1 says 1, B1 says 0 (counting A1)
-      Ball 2 is disputed: A2 says 2, B2 says 1 (counting A2)
-      Ball 3 is disputed: A3 says 3, B3 says 2 (counting A3)
-      Ball 4 is disputed: A4 says 4, B4 says 3 (counting A4)
-      Ball 5 is disputed: A5 says 6, B5 says 4 (counting A5)
-      Ball 6 is disputed: A6 says 0, B6 says 1 (counting A6)
-      Ball 8 is disputed: A8 says nb, B8 says 0 (counting A8)
-      Ball 9 is disputed: A9 says 5, B9 says wd (counting A9)
-      Ball 10 is disputed: A10 says 1, B10 says nb (counting A10)
-      Ball 11 is disputed: A11 says 2, B11 says 5 (counting A11)
-      Ball 12 is disputed: A12 says out:Pope, B12 says 1 (counting A12)
+      Balls 1-6 are disputed: A says 1 2 3 4 6 0, B says 0 1 2 3 4 1 (counting A)
+      Balls 8-12 are disputed: A says nb 5 1 2 out:Pope, B says 0 wd nb 5 1 (counting A)
       Only B has balls 13-14
     B15 ball 12: undo B12
     Card on B:
@@ -571,16 +555,8 @@ test "of two slips, the card points out the one with more disputes" with scenari
          2  7-14     12   28/2  wd nb? 5? 1? 2? out:Pope 2 out:Pope
       Total: 28/2 in 2.0 overs
       Out of step: A's balls 1-4 match B's 2-5
-      Ball 1 is disputed: A1 says 1, B1 says 0 (counting A1)
-      Ball 2 is disputed: A2 says 2, B2 says 1 (counting A2)
-      Ball 3 is disputed: A3 says 3, B3 says 2 (counting A3)
-      Ball 4 is disputed: A4 says 4, B4 says 3 (counting A4)
-      Ball 5 is disputed: A5 says 6, B5 says 4 (counting A5)
-      Ball 6 is disputed: A6 says 0, B6 says 1 (counting A6)
-      Ball 8 is disputed: A8 says nb, B8 says 0 (counting A8)
-      Ball 9 is disputed: A9 says 5, B9 says wd (counting A9)
-      Ball 10 is disputed: A10 says 1, B10 says nb (counting A10)
-      Ball 11 is disputed: A11 says 2, B11 says 5 (counting A11)
+      Balls 1-6 are disputed: A says 1 2 3 4 6 0, B says 0 1 2 3 4 1 (counting A)
+      Balls 8-11 are disputed: A says nb 5 1 2, B says 0 wd nb 5 (counting A)
       Only A has ball 12
       Only B has balls 13-14
     """)
