@@ -56,7 +56,7 @@ fn queries(lines: [Line]) -> List<Text> {
     every row in run_rows(run) { result.has(row) }
   }
 
-  var found = folding.runs_of(lines).flat_map(run_rows)
+  var found = dispute_rows(folding.runs_of(lines))
   for scorer in Scorer.all {
     alone = lines.filter(line => line.entries.all(entry => entry.id.scorer == scorer))
     if not alone.is_empty() {
@@ -69,17 +69,43 @@ fn queries(lines: [Line]) -> List<Text> {
   found
 }
 
+fn dispute_rows(runs: [Run]) -> List<Text> {
+  claim every run in runs {
+    every row in run_rows(run) { result.has(row) }
+  }
+
+  var rows = List<Text>()
+  for at, run in runs {
+    invariant every done in runs[..at] {
+      every row in run_rows(done) { rows.has(row) }
+    }
+
+    rows += run_rows(run)
+  }
+
+  rows
+}
+
 fn run_rows(run: Run) -> List<Text> {
+  claim if run.is_folded() { result.has(folded_text(run)) }
+  claim every line in run.listed_singly() { result.has(dispute_text(line)) }
+
   singles = run.listed_singly().map(dispute_text)
   if run.is_folded() { [folded_text(run)] + singles } else { singles }
 }
 
 fn folded_text(run: Run) -> Text {
+  require run.is_folded()
+
+  claim every scorer: Scorer { result.contains(version_text(run, scorer)) }
+
   sides = "{version_text(run, :a)}, {version_text(run, :b)}"
   "Balls {run.first()}-{run.last()} are disputed: {sides} (counting A)"
 }
 
 fn version_text(run: Run, scorer: Scorer) -> Text {
+  require run.is_folded()
+
   words = run.version_by(scorer).map(delivery => delivery.notation())
   "{scorer.letter} says {words.join(" ")}"
 }
@@ -93,7 +119,8 @@ fn dispute_text(line: Line) -> Text {
 
 fn side_text(entry: Entry) -> Text { "{entry.id} says {entry.delivery.notation()}" }
 
-// If two entries that stand for one ball differ, one row of the card quotes them both.
+// If two entries that stand for one ball differ, one row of the card gives them both. Either it
+// quotes them, or it's a folded row that has each in that ball's place in its scorer's version.
 pub fn both_entries_are_shown(log: Book, one: Entry, other: Entry) -> ProofOnly<Bool> {
   proved require log.stands(one) and log.stands(other)
   proved require one.ball == other.ball and one.delivery != other.delivery
@@ -107,9 +134,26 @@ pub fn both_entries_are_shown(log: Book, one: Entry, other: Entry) -> ProofOnly<
   proof scorecard.has_a_line(card.lines, other)
   line = card.lines.first_where(line => line.entries.has(one)) else return proof_only(false)
   prove line.entries.has(other)
-  dispute = dispute_text(line)
-  prove rows.has(dispute)
-  proof_only(any row in rows { row.contains(one_says) and row.contains(other_says) })
+  runs = folding.runs_of(card.lines)
+  proof folding.has_a_run(runs, line)
+  run = runs.first_where(run => run.lines.has(line)) else return proof_only(false)
+  own_rows = run_rows(run)
+  prove every row in own_rows { rows.has(row) }
+  if run.listed_singly().has(line) {
+    dispute = dispute_text(line)
+    prove rows.has(dispute)
+    return proof_only(any row in rows { row.contains(one_says) and row.contains(other_says) })
+  }
+
+  place = one.ball - run.first()
+  (ours, theirs) = (version_text(run, one.id.scorer), version_text(run, other.id.scorer))
+  folded = folded_text(run)
+  prove rows.has(folded)
+  proof_only(
+    run.version_by(one.id.scorer).get(place) == one.delivery
+      and run.version_by(other.id.scorer).get(place) == other.delivery
+      and any row in rows { row.contains(ours) and row.contains(theirs) }
+  )
 }
 
 // Some consecutive balls.

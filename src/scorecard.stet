@@ -22,6 +22,13 @@ pub fn Line.counted_entry(self) -> read Entry {
 }
 
 pub fn Line.latest_by(self, scorer: Scorer) -> read Entry? {
+  claim (result is not none) == @entries.any(entry => entry.id.scorer == scorer)
+  claim if result is some(latest) {
+    @entries.has(latest) and latest.id.scorer == scorer and every entry in @entries {
+      if entry.id.scorer == scorer { entry.id.number <= latest.id.number }
+    }
+  }
+
   @entries.first_where(entry => entry.id.scorer == scorer)
 }
 
