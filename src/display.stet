@@ -97,7 +97,7 @@ fn run_rows(run: Run) -> List<Text> {
 fn folded_text(run: Run) -> Text {
   require run.is_folded()
 
-  claim every scorer: Scorer { result.contains(version_text(run, scorer)) }
+  claim result.contains(version_text(run, :a)) and result.contains(version_text(run, :b))
 
   sides = "{version_text(run, :a)}, {version_text(run, :b)}"
   "Balls {run.first()}-{run.last()} are disputed: {sides} (counting A)"
@@ -145,14 +145,13 @@ pub fn both_entries_are_shown(log: Book, one: Entry, other: Entry) -> ProofOnly<
     return proof_only(any row in rows { row.contains(one_says) and row.contains(other_says) })
   }
 
-  place = one.ball - run.first()
-  (ours, theirs) = (version_text(run, one.id.scorer), version_text(run, other.id.scorer))
+  (gives_one, gives_other) = (run.gives(one), run.gives(other))
+  prove gives_one and gives_other
+  (ours, theirs) = (version_text(run, :a), version_text(run, :b))
   folded = folded_text(run)
   prove rows.has(folded)
   proof_only(
-    run.version_by(one.id.scorer).get(place) == one.delivery
-      and run.version_by(other.id.scorer).get(place) == other.delivery
-      and any row in rows { row.contains(ours) and row.contains(theirs) }
+    gives_one and gives_other and any row in rows { row.contains(ours) and row.contains(theirs) }
   )
 }
 

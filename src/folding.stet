@@ -1,5 +1,5 @@
 // Groups neighbouring disputes into runs, so that the card can give a long run just one row.
-import ./book { Ball, Scorer }
+import ./book { Ball, Entry, Scorer }
 import ./cricket { Delivery }
 import ./scorecard { Line }
 
@@ -33,6 +33,18 @@ pub fn Run.version_by(self, scorer: Scorer) -> List<Delivery> {
   }
 
   @lines.map(line => line.latest_by(scorer)?.delivery else panic("both have a folded ball"))
+}
+
+// Whether the entry's delivery is in its ball's place in its scorer's version.
+pub fn Run.gives(self, entry: Entry) -> ProofOnly<Bool> {
+  require @is_folded()
+
+  claim every line in @lines {
+    if line.entries.has(entry) and not has_scorer_in_two_minds(line) { result }
+  }
+
+  version = @version_by(entry.id.scorer)
+  proof_only(version.get(Int(entry.ball) - @first()) == entry.delivery)
 }
 
 // Returns the balls that need a row of their own. The two versions of a folded run leave out a
