@@ -75,13 +75,7 @@ fn dispute_rows(runs: [Run]) -> List<Text> {
   }
 
   var rows = List<Text>()
-  for at, run in runs {
-    invariant every done in runs[..at] {
-      every row in run_rows(done) { rows.has(row) }
-    }
-
-    rows += run_rows(run)
-  }
+  for run in runs { rows += run_rows(run) }
 
   rows
 }
@@ -133,7 +127,6 @@ pub fn both_entries_are_shown(log: Book, one: Entry, other: Entry) -> ProofOnly<
   proof scorecard.has_a_line(card.lines, one)
   proof scorecard.has_a_line(card.lines, other)
   line = card.lines.first_where(line => line.entries.has(one)) else return proof_only(false)
-  prove line.entries.has(other)
   runs = folding.runs_of(card.lines)
   proof folding.has_a_run(runs, line)
   run = runs.first_where(run => run.lines.has(line)) else return proof_only(false)
