@@ -24,6 +24,16 @@ expect_line "  Out of step: A's balls 11-60000 match B's 10-59999"
 expect_line 'B60000 ball 10: move 10-4294967294 to 11-4294967295'
 test "$(tail -1 out)" = '  Total: 270000/0 in 10000.0 overs'
 
+# Until the slip is mended, its 59,990 disputes are one line, which isn't wrapped or cut short.
+awk 'BEGIN {
+  printf "  Balls 10-59999 are disputed: A says"
+  for (ball = 10; ball < 60000; ball++) printf " %d", ball % 10
+  printf ", B says"
+  for (ball = 10; ball < 60000; ball++) printf " %d", (ball + 1) % 10
+  print " (counting A)"
+}' > folded
+grep disputed out | cmp - folded
+
 # The widest range, again and again, over three entries.
 awk 'BEGIN {
   print "A records 1: 1 2 3"
