@@ -49,11 +49,12 @@ Here B misses ball 3, so each later entry is one ball early:
     settle
     show C
 
-The card points that out after the total, and goes on to list all six disputes:
+The card points that out after the total, and folds the six disputes into one line:
 
       Total: 15/1 in 1.2 overs
       Out of step: A's balls 4-9 match B's 3-8
-      Ball 3 is disputed: A3 says 4, B3 says wd (counting A3)
+      Balls 3-8 are disputed: A says 4 wd 2 out:Root 0 6, B says wd 2 out:Root 0 6 1 (counting A)
+      Only A has ball 9
 
 One move makes room for the missed ball, and then no dispute is left:
 
@@ -62,6 +63,10 @@ One move makes room for the missed ball, and then no dispute is left:
 
 Move first, or the move takes the new entry too. For a ball that was entered twice, move the second
 entry and all that follow back by one, so that it lands on the first. A wrong move can be undone.
+
+Any three or more consecutive balls are folded like that if A's latest entry for each differs from
+B's. The line gives those entries in ball order, and `log` has their identities. If one scorer's own
+entries for a folded ball differ, that ball also keeps its own line, so that none is hidden.
 
 "Out of step" is only a hint, and changes no total. Its limits:
 - It needs a run of A's consecutive balls that equals a run of B's, 1 to 6 balls earlier or later,
@@ -82,7 +87,8 @@ entry and all that follow back by one, so that it lands on the first. A wrong mo
   arrival don't matter here either. Making a move reads the log once, however wide its range.
 - **The card** (src/scorecard.stet) is worked out afresh from the entries that stand. If a ball's
   entries differ, the card shows them all, and counts A's until a scorer undoes the wrong one. It
-  also lists the balls that only one scorer has, and earlier ones that nobody has.
+  also lists the balls that only one scorer has, and earlier ones that nobody has. Disputes are
+  grouped into runs (src/folding.stet) only as the card is printed.
 - **A node** (src/node.stet) saves a new record and then sends it to everyone. When it starts, and
   every five ticks, it tells the others how far it holds each scorer's records without a gap, and
   they reply with all that they have beyond that. That's how it catches up after any fault.
@@ -101,8 +107,12 @@ entry and all that follow back by one, so that it lands on the first. A wrong mo
   score is the total. The overs figure is the number of finished overs, and the legal balls after
   them. The proof stops at these numbers, short of printing them.
 - A ball is disputed exactly when two of its entries differ, and then one row of the card's text
-  quotes them both. The proof stops at that row: the words for each entry, and printing the row, are
-  only tested.
+  gives them both: it quotes them, or it's a folded row with each in that ball's place.
+- A folded run is three or more consecutive disputed balls, on each of which A's latest entry
+  differs from B's, and it's as long as it can be. Each scorer's version of it has one delivery for
+  each ball, in order, from their latest entry, and A's are the ones that count.
+- Those two proofs stop at what goes into a row. The words for each entry and for a run's ball
+  numbers, joining a version's deliveries into text, and printing the row, are only tested.
 
 **Moves**
 - A move takes just its scorer's own entries that stand in its range on that device. A scorer's
@@ -147,6 +157,7 @@ The tests make each of these checks fail, by giving it bad books or too little t
   happen on a bad network, and all nodes end up with every record.
 - The printed text of cards and logs, that only disputed balls are listed as disputed, and the lists
   of balls that one scorer or nobody has.
+- That folding leaves the printed overs, total and hint alone, and the order of the dispute lines.
 - The "Out of step" hint, which is compared with a search of every pair of balls.
 - That no undo names a move before it's made. Nodes are compared with a paper book amid faults.
 - Reading scripts and options, the network's odds, and the simulated innings and scorers.
