@@ -94,39 +94,43 @@ entries for a folded ball differ, that ball also keeps its own line, so that non
   they reply with all that they have beyond that. That's how it catches up after any fault.
 
 ## What's proved
+The proofs cover what a node holds and the card that it works out. The words and numbers that are
+printed from those, including the text of every dispute line, are only tested.
+
 **The card**
 - Two nodes that hold the same records, moves included, in any order, work out the same overs,
   totals and disputes.
-- The entries on a card are exactly those whose record is held and is named by no undo that's held,
-  however many undos name it and whichever came first.
+- An entry stands, and so is on the card, exactly when the node holds it and holds no undo of it.
+  It doesn't matter how many undos name it, or which came first.
 - Of the entries that sit on the same ball, just one counts: A's latest, or else B's latest.
   The runs and wickets are those that count, plus a run for each wide or no-ball. A ball that the
-  scorers give two different numbers counts twice.
-- Every over ends on its sixth legal delivery, except that the last may be unfinished.
+  scorers give two different numbers can count twice.
+- Every over ends on its sixth legal delivery, except that the last may be unfinished. A ball that
+  nobody has isn't among the six.
 - An over's runs are those of its own balls, its score adds up the overs so far, and the last over's
   score is the total. The overs figure is the number of finished overs, and the legal balls after
-  them. The proof stops at these numbers, short of printing them.
-- A ball is disputed exactly when two of its entries differ, and then one row of the card's text
-  gives them both: it quotes them, or it's a folded row with each in that ball's place.
-- A folded run is three or more consecutive disputed balls, on each of which A's latest entry
-  differs from B's, and it's as long as it can be. Each scorer's version of it has one delivery for
-  each ball, in order, from their latest entry, and A's are the ones that count.
-- Those two proofs stop at what goes into a row. The words for each entry and for a run's ball
-  numbers, joining a version's deliveries into text, and printing the row, are only tested.
+  them.
+- A ball is disputed exactly when two of its entries differ, and the card then has a line for it:
+  its own, or a folded one. If one scorer's entries for it differ, it always has its own. That the
+  printed line shows both entries is only tested.
+- A folded run is three or more consecutive balls on each of which A's latest entry differs from
+  B's, and it's as long as it can be. Each scorer's version of it is their latest delivery for each
+  ball, in order, and A's is the one that counts.
 
 **Moves**
 - A move takes just its scorer's own entries that stand in its range on that device. A scorer's
   node refuses it exactly when there are none, and a scoreboard always does.
-- On the node that makes it, each of those goes the move's distance, once, and nothing else moves.
-  That's given that no undo names the move before it's made.
+- On the node that makes a move, each entry that it takes goes the move's distance, once, and
+  nothing else moves. This assumes that a new move isn't already undone, which is only tested.
 - On any node, whatever has arrived and however often, each entry is on one ball: where the latest
   move that took it, and isn't undone, put it, or else where it was recorded.
-- Gaining a move, or the undo of one that's held, never loses, changes or brings back an entry.
+- Neither a move, nor the undo of one that the node holds, loses, changes or brings back an entry.
 - An undo or a replacement of an entry is for the ball where that device has the entry.
 
-**Crashes.** These hold at the simulated ground (src/ground.stet) after any mix of steps, lost and
-repeated messages, and crashes, even partway through a step. Its disks write whole records in
-order, and keep them. Any other host has to save before it sends, as this one does.
+**Crashes.** These hold for the simulated devices (src/ground.stet) after any mix of steps, lost and
+repeated messages, and crashes, even partway through a step. Their disks are simulated too: they
+write whole records in order, and keep them until the command ends. A real device would have to
+save before it sends, as these do.
 - A scorer's device that's running, and doesn't crash meanwhile, accepts any delivery, an undo of
   any entry or move that it holds, and any move with something to take. What it accepts is on its
   disk, under an identity that no device had.
@@ -136,11 +140,11 @@ order, and keep them. Any other host has to save before it sends, as this one do
 
 **Catching up**
 - A node asks for what it lacks at its first tick and at every fifth after that, whatever else it
-  does. Its summary says exactly how far it holds each scorer's records without a gap.
-- After one summary and its reply, the node that asked holds just the records that either held,
-  given that no identity names two records.
-- So any two running nodes at the ground show the same card after one exchange each way. The proof
-  hands those messages straight from one node to the other.
+  does. It asks by a summary of exactly how far it holds each scorer's records without a gap.
+- If a summary and its reply both arrive, the node that asked then holds exactly the records that
+  either node held.
+- So any two running nodes work out the same card after one such exchange each way, if neither gets
+  another record meanwhile. That the messages do get through is only tested.
 
 ## What's checked as it runs
 - `settle` only succeeds once the nodes that are up and connected hold the same records. If they
@@ -153,12 +157,13 @@ order, and keep them. Any other host has to save before it sends, as this one do
 The tests make each of these checks fail, by giving it bad books or too little time.
 
 ## What's only tested
-- That the ground ticks each node and gets its messages to the right nodes, so that exchanges do
+- That the simulation ticks each node and gets its messages to the right nodes, so that exchanges do
   happen on a bad network, and all nodes end up with every record.
 - The printed text of cards and logs, that only disputed balls are listed as disputed, and the lists
   of balls that one scorer or nobody has.
 - That folding leaves the printed overs, total and hint alone, and the order of the dispute lines.
 - The "Out of step" hint, which is compared with a search of every pair of balls.
-- That no undo names a move before it's made. Nodes are compared with a paper book amid faults.
-- Reading scripts and options, the network's odds, and the simulated innings and scorers.
+- That a new move isn't already undone. Amid faults, each node is compared with a simple model.
+- Reading scripts and options, and handing each step of a script to the right device.
+- The network's odds, and the simulated innings and scorers.
 - That `settle` stops as soon as the nodes agree, and that its ticks don't slow as the log grows.
