@@ -1,10 +1,5 @@
 # Notes
 
-## Open questions
-- May a folded line hide an entry? It gives only each scorer's latest, in place of the balls' own
-  lines. But a scorer may have two entries that differ on one of those balls, and rule 4 says that
-  both are shown. For now the rule wins: the run is folded, and that ball keeps its own line too.
-
 ## Rules that must always hold
 1. Devices that hold the same records, moves included, show the same card.
 2. An undo takes out the record that it names, and nothing else, exactly once: even if both of us
@@ -19,7 +14,7 @@
 9. Moving never loses, changes or brings back an entry.
 10. A folded line covers only balls that are disputed, and its deliveries line up with them, one for
     each ball from each scorer.
-11. Folding changes no over, total or hint.
+11. Folding changes no over, total or hint, and never hides an entry.
 
 ## Other rules
 - A log is one innings, with one running total. It doesn't end at ten wickets or at any number of
