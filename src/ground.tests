@@ -260,15 +260,18 @@ fn busy_step(edit rng: random.Rng) -> Step {
   }
 }
 
-test "whatever fails, each node has each entry where a paper book of its records would" (
+// After each step, `check` gets each running node's book, and a paper book of the same records.
+fn play_beside_paper(
   seed: u64,
   loss: Bad,
   repeat: Bad,
+  next_step: fn(edit random.Rng) -> Step,
+  check: fn(Book, Paper),
 ) {
   var ground = Ground.new(Setup { seed, conditions: Conditions { loss, repeat, max_delay: 6 } })
   var rng = random.new(seed), all = Map<Id, Note>()
   for _ in 0..60 {
-    step = busy_step(edit rng)
+    step = next_step(edit rng)
     if step is :record(who, _, _) | :undo(who, _, _, _) | :move(who, _, _, _) {
       note = note_for(ground.paper_on(who, all), step)
       (was_up, saved) = (ground.is_up(who), ground.devices[who].disk.size)
@@ -286,13 +289,50 @@ test "whatever fails, each node has each entry where a paper book of its records
     }
 
     for address in 0..3 {
-      if not ground.is_up(address) { continue }
-      shown = ground.book(address)
-        .standing()
-        .map(entry => { (entry.id, Int(entry.ball), Int(entry.delivery.runs)) })
-
-      expected = paper_entries(ground.paper_on(address, all))
-      expect shown.size == expected.size and Set.of(shown) == Set.of(expected)
+      if ground.is_up(address) { check(ground.book(address), ground.paper_on(address, all)) }
     }
   }
+}
+
+test "whatever fails, each node has each entry where a paper book of its records would" (
+  seed: u64,
+  loss: Bad,
+  repeat: Bad,
+) {
+  play_beside_paper(seed, loss, repeat, busy_step, (held, paper) => {
+    shown = held.standing().map(entry => { (entry.id, Int(entry.ball), Int(entry.delivery.runs)) })
+    expected = paper_entries(paper)
+    expect shown.size == expected.size and Set.of(shown) == Set.of(expected)
+  })
+}
+
+// Has more replacements, so that several are left behind at once.
+fn correcting_step(edit rng: random.Rng) -> Step {
+  if rng.below(3) > 0 { return busy_step(edit rng) }
+  :undo(rng.below(2), Scorer.all[rng.below(2)], u32(rng.between(1, 6)), 1)
+}
+
+fn paper_strays(paper: Paper) -> List<Text> {
+  entries = paper_entries(paper).sorted_by(((id, ball, _)) => (ball, Int(id.scorer), id.number))
+  entries.filter_map(((id, ball, _)) => {
+    target = try paper[id].undoes
+    was_taken = paper.any((move, note) => {
+      not is_crossed_out(paper, move) and note.took.any(((taken, _)) => taken == id)
+    })
+
+    if was_taken or not paper.has(target) or paper_ball(paper, target) == ball { return none }
+    "{id} is on ball {ball}, but replaces {target}, which is on ball {paper_ball(paper, target)}"
+  })
+}
+
+test "whatever fails, each card ends with just the replacements that were left behind" (
+  seed: u64,
+  loss: Bad,
+  repeat: Bad,
+) {
+  play_beside_paper(seed, loss, repeat, correcting_step, (held, paper) => {
+    rows = display.card_lines(Scorecard.of(held))
+    first = rows.find_where(row => row.contains("replaces")) else rows.size
+    expect rows[first..] == paper_strays(paper)
+  })
 }
