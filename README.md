@@ -77,6 +77,23 @@ entries for a folded ball differ, that ball also keeps its own line, so that non
 - It names one run, the one with the most disputes. Mend that, and the card may show another.
 - It doesn't say who slipped, and runs can match by chance. If both slip alike, nothing shows.
 
+## When a correction is left behind
+Mend the count before you correct entries, because a replacement doesn't follow its target. If a
+correction crosses a move, or a move is undone after a correction, the two end up on different
+balls. Only the scorers know which was meant, so the card keeps its total, and ends with:
+
+      A1 is on ball 2, but replaces B2, which is on ball 3
+
+If ball 3 was meant, the replacement's scorer moves it there, with `A moves 2 to 3`. That takes all
+of A's entries on ball 2, so if one of them belongs there, undo A1 instead, and record it again on
+ball 3. If ball 2 was meant, undo A1 and record it again there.
+
+The card has this line for each replacement that stands, once its own target has arrived. It leaves
+out one that was itself taken by a move that isn't undone, since its scorer put it there.
+
+Its limit: a move doesn't take an entry that's already replaced on that device. So the other
+scorer's replacement can stay behind, along with its target, without this line.
+
 ## How it works
 - **The log** (src/book.stet) is a set of records that only grows. An undo is a record too, and an
   entry stands if no undo names it, so neither repeats nor the order of arrival matter.

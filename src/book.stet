@@ -233,6 +233,12 @@ pub fn Book.ball_of(self, record: Record) -> Ball {
   placings.last_where(placing => not @undone.has(placing.by))?.ball else record.ball
 }
 
+// Returns whether a move that isn't undone took this entry, even if it's back where it began.
+pub fn Book.is_moved(self, id: Id) -> Bool {
+  placings = @placings.get(id) else return false
+  placings.any(placing => not @undone.has(placing.by))
+}
+
 // An entry stands if its record is here, and no undo that names it is.
 pub spec fn Book.stands(self, entry: Entry) -> Bool {
   @records.get(entry.id) is some(record)

@@ -4,6 +4,7 @@ import ./book { Book, Entry, Record, Scorer, Shift }
 import ./folding { Run }
 import ./node { Message }
 import ./scorecard { Line, Over, Score, Scorecard }
+import ./strays { Stray }
 import ./stretch { Stretch }
 
 // As in "17/2 in 1.3 overs": 17 runs for 2 wickets, after one over and three legal balls.
@@ -22,13 +23,18 @@ pub fn card_lines(card: Scorecard) -> List<Text> {
 
   var rows = over_rows(card) + ["Total: {score_text(card.total)}"]
   if stretch.out_of_step(card.lines) is some(found) { rows.push(hint_text(found)) }
-  rows + queries(card.lines)
+  rows + queries(card.lines) + card.strays.map(stray_text)
 }
 
 fn hint_text(found: Stretch) -> Text {
   by_a = Span { first: found.first, last: found.last }
   by_b = Span { first: found.first + found.offset, last: found.last + found.offset }
   "Out of step: A's balls {by_a} match B's {by_b}"
+}
+
+fn stray_text(stray: Stray) -> Text {
+  target = "{stray.target}, which is on ball {stray.target_ball}"
+  "{stray.id} is on ball {stray.ball}, but replaces {target}"
 }
 
 fn over_rows(card: Scorecard) -> List<Text> {

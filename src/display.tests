@@ -63,6 +63,36 @@ test "a ball that one scorer strikes out and the other keeps is shown" {
     .ends_with("Total: 4/0 in 0.1 overs\nOnly B has ball 1")
 }
 
+test "a replacement is compared with its own target, and not with what that replaced" {
+  held = samples.sheet(:b, "4")
+  records = held + [moved(b(2), held, 1, 1, 2), replaced(a(1), 1, b(1), "6")]
+  expect shown(records).ends_with("A1 is on ball 1, but replaces B1, which is on ball 2")
+  expect not shown(records + [replaced(a(2), 1, a(1), "2")]).contains("replaces")
+}
+
+test "a replacement that's moved away and back is left out until both moves are undone" {
+  held = samples.sheet(:b, "4")
+  var records = held + [moved(b(2), held, 1, 1, 2), replaced(a(1), 1, b(1), "6")]
+  records.push(moved(a(2), records, 1, 1, 5))
+  records.push(moved(a(3), records, 5, 5, 1))
+  for undo in [undid(a(4), 5, a(3)), undid(a(5), 1, a(2))] {
+    expect not shown(records).contains("replaces")
+    records.push(undo)
+  }
+
+  expect shown(records).ends_with("A1 is on ball 1, but replaces B1, which is on ball 2")
+}
+
+test "replacements left on one ball come with A's first, and then by number" {
+  held = samples.sheet(:b, "4")
+  left = [b(3), a(10), a(9)].map(id => replaced(id, 1, b(1), "6"))
+  expect shown(held + left + [moved(b(2), held, 1, 1, 2)]).ends_with("""
+    A9 is on ball 1, but replaces B1, which is on ball 2
+    A10 is on ball 1, but replaces B1, which is on ball 2
+    B3 is on ball 1, but replaces B1, which is on ball 2
+    """)
+}
+
 test "the log marks what's undone, and an undo whose target hasn't arrived" {
   log = book_of([undid(b(1), 2, a(2)), replaced(a(3), 1, a(1), "6"), entered(a(1), 1, "4")])
   expect log_lines(log).join("\n") == """
