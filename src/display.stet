@@ -4,6 +4,7 @@ import ./book { Book, Entry, Record, Scorer, Shift }
 import ./folding { Run }
 import ./node { Message }
 import ./scorecard { Line, Over, Score, Scorecard }
+import ./spans { Span, gaps_in, spans_of }
 import ./strays { Stray }
 import ./stretch { Stretch }
 
@@ -66,11 +67,11 @@ fn queries(lines: [Line]) -> List<Text> {
   for scorer in Scorer.all {
     alone = lines.filter(line => line.entries.all(entry => entry.id.scorer == scorer))
     if not alone.is_empty() {
-      found.push("Only {scorer.letter} has {balls_text(spans_of(alone))}")
+      found.push("Only {scorer.letter} has {balls_text(spans_of(balls_of(alone)))}")
     }
   }
 
-  gaps = gaps_in(lines)
+  gaps = gaps_in(balls_of(lines))
   if not gaps.is_empty() { found.push("Nobody has {balls_text(gaps)}") }
   found
 }
@@ -154,38 +155,7 @@ pub fn both_entries_are_shown(log: Book, one: Entry, other: Entry) -> ProofOnly<
   )
 }
 
-// Some consecutive balls.
-data Span { first: Int, last: Int }
-
-Span is Shown {
-  fn text(self) -> Text {
-    if @first == @last { "{@first}" } else { "{@first}-{@last}" }
-  }
-}
-
-fn spans_of(lines: [Line]) -> List<Span> {
-  var spans = List<Span>()
-  for line in lines {
-    ball = Int(line.ball())
-    if edit spans.last() is some(span) and span.last == ball - 1 {
-      span.last = ball
-    } else {
-      spans.push(Span { first: ball, last: ball })
-    }
-  }
-
-  spans
-}
-
-fn gaps_in(lines: [Line]) -> List<Span> {
-  var gaps = List<Span>(), expected = 1
-  for span in spans_of(lines) {
-    if span.first > expected { gaps.push(Span { first: expected, last: span.first - 1 }) }
-    expected = span.last + 1
-  }
-
-  gaps
-}
+fn balls_of(lines: [Line]) -> List<Int> { lines.map(line => Int(line.ball())) }
 
 fn balls_text(spans: [Span]) -> Text {
   noun = if spans is [only] and only.first == only.last { "ball" } else { "balls" }
