@@ -1,7 +1,7 @@
 # Notes
 
 ## Rules that must always hold
-1. Devices that hold the same records, moves included, show the same card.
+1. Devices that hold the same records, moves included, show the same card, remarks included.
 2. An undo takes out the record that it names, and nothing else, exactly once: even if both of us
    issue it, or it arrives before that record.
 3. A ball that we both record counts once.
@@ -15,6 +15,8 @@
 10. A folded line covers only balls that are disputed, and its deliveries line up with them, one for
     each ball from each scorer.
 11. Folding changes no over, total or hint, and never hides an entry.
+12. The remarks on missing records, and on a replacement that isn't on its target's ball, appear
+    exactly when README.md says, and change nothing else on a card, in a log or in a simulation.
 
 ## Other rules
 - A log is one innings, with one running total. It doesn't end at ten wickets or at any number of

@@ -94,6 +94,16 @@ out one that was itself taken by a move that isn't undone, since its scorer put 
 Its limit: a move doesn't take an entry that's already replaced on that device. So the other
 scorer's replacement can stay behind, along with its target, without this line.
 
+## When a card lacks records
+A device that has missed some records can show a score that neither scorer ever had. If it holds a
+later record by the same scorer, the card says so straight after the total:
+
+      Total: 4/1 in 0.2 overs
+      Still waiting for A2-A4, B2
+
+The line goes once they arrive. Its limit: a card that lacks only a scorer's newest records has no
+such line, so a card without it may still be behind.
+
 ## How it works
 - **The log** (src/book.stet) is a set of records that only grows. An undo is a record too, and an
   entry stands if no undo names it, so neither repeats nor the order of arrival matter.

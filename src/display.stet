@@ -1,7 +1,8 @@
 // What a node shows: its scorecard, and the log behind it.
 import unicode
-import ./book { Book, Entry, Record, Scorer, Shift }
+import ./book { Book, Entry, Id, Record, Scorer, Shift }
 import ./folding { Run }
+import ./missing { Missing }
 import ./node { Message }
 import ./scorecard { Line, Over, Score, Scorecard }
 import ./spans { Span, gaps_in, spans_of }
@@ -23,8 +24,19 @@ pub fn card_lines(card: Scorecard) -> List<Text> {
   }
 
   var rows = over_rows(card) + ["Total: {score_text(card.total)}"]
+  if waiting_text(card.missing) is some(row) { rows.push(row) }
   if stretch.out_of_step(card.lines) is some(found) { rows.push(hint_text(found)) }
   rows + queries(card.lines) + card.strays.map(stray_text)
+}
+
+fn waiting_text(lacking: Missing) -> Text? {
+  names = Scorer.all.flat_map(scorer => lacking.by(scorer).map(gap => ids_text(scorer, gap)))
+  if names.is_empty() { none } else { "Still waiting for {names.join(", ")}" }
+}
+
+fn ids_text(scorer: Scorer, numbers: Span) -> Text {
+  (first, last) = (Id { scorer, number: numbers.first }, Id { scorer, number: numbers.last })
+  if first == last { "{first}" } else { "{first}-{last}" }
 }
 
 fn hint_text(found: Stretch) -> Text {

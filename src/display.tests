@@ -63,6 +63,12 @@ test "a ball that one scorer strikes out and the other keeps is shown" {
     .ends_with("Total: 4/0 in 0.1 overs\nOnly B has ball 1")
 }
 
+test "a card only waits for records that come before a later one by the same scorer" {
+  expect shown([undid(b(1), 1, a(7))]) == "Total: 0/0 in 0.0 overs"
+  expect shown([undid(b(12), 1, a(7)), undid(b(10), 1, a(7)), undid(a(3), 1, b(1))])
+    == "Total: 0/0 in 0.0 overs\nStill waiting for A1-A2, B1-B9, B11"
+}
+
 test "a replacement is compared with its own target, and not with what that replaced" {
   held = samples.sheet(:b, "4")
   records = held + [moved(b(2), held, 1, 1, 2), replaced(a(1), 1, b(1), "6")]

@@ -2,6 +2,7 @@
 // to subtract, because the card is always made afresh from the entries that stand.
 import ./book { Ball, Book, Entry, Scorer }
 import ./cricket { Delivery, balls_per_over }
+import ./missing { Missing }
 import ./strays { Stray }
 
 // One ball, with every entry that stands for it.
@@ -206,7 +207,13 @@ fn overs_of(lines: [Line]) -> List<Over> {
   overs
 }
 
-pub data Scorecard { lines: List<Line>, overs: List<Over>, total: Score, strays: List<Stray> }
+pub data Scorecard {
+  lines: List<Line>,
+  overs: List<Over>,
+  total: Score,
+  missing: Missing,
+  strays: List<Stray>,
+}
 
 pub fn Scorecard.of(log: Book) -> Scorecard {
   claim result.lines.flat_map(line => line.entries) == log.standing()
@@ -220,7 +227,13 @@ pub fn Scorecard.of(log: Book) -> Scorecard {
   claim result.total.spare_balls() == spare_balls_in(result.overs)
 
   lines = lines_of(log.standing())
-  Scorecard { lines, overs: overs_of(lines), total: score_of(lines), strays: strays.find(log) }
+  Scorecard {
+    lines,
+    overs: overs_of(lines),
+    total: score_of(lines),
+    missing: missing.find(log),
+    strays: strays.find(log),
+  }
 }
 
 pub proof fn same_records_same_card(ours: Book, theirs: Book) {
