@@ -1073,3 +1073,17 @@ test "the records that a card lacks are given as ranges, straight after the tota
       A12 ball 11: replace A11 with 6 (A11 hasn't arrived)
     """)
 }
+
+test "a script is played whether its lines end in CR, LF or both" with scenarios {
+  script = "# innings#1\rA records 1: 4# boundary\rA records 2: 6 #six\r\nA records 3: 1#\nshow A\r"
+  expect_played(script, """
+    A1 ball 1: 4
+    A2 ball 2: 6
+    A3 ball 3: 1
+    Card on A:
+      Over  Balls  Runs  Score  Deliveries
+         1  1-3      11   11/0  4 6 1
+      Total: 11/0 in 0.3 overs
+      Only A has balls 1-3
+    """)
+}
