@@ -21,6 +21,35 @@ test "comments and blank lines are skipped, but counted" {
     == [Step { line_number: 3, command: :settle }]
 }
 
+table Ending | text: Str {
+  cr         | "\r"
+  lf         | "\n"
+  crlf       | "\r\n"
+}
+
+table Sample | text: Str {
+  empty      | ""
+  comment    | "# Lunch"
+  command    | "settle"
+  commented  | "settle#"
+}
+
+test "each line end ends one line, in any mix" (lines: List<(Sample, Ending)>) {
+  var text = "", steps = List<Step>(), line_number = 0
+  for (sample, ending) in lines {
+    line = sample.text + ending.text
+    completes_crlf = text.ends_with("\r") and line == "\n"
+    if not completes_crlf { line_number += 1 }
+    if sample is :command | :commented { steps.push(Step { line_number, command: :settle }) }
+    text.add(line)
+  }
+
+  byte_order_mark = each("", "\u{feff}")
+  expect complaint(byte_order_mark + text + "bowl")
+    == "{line_number + 1}: expected a command, but found 'bowl'"
+  expect parse(byte_order_mark + text, 3) == steps
+}
+
 test "a comment needs no space before it" {
   expect commands("A records 1: out:Root# 2") == [:record(0, [(1, delivery("out:Root"))])]
   expect commands("A records 1: out:Root#bowled") == [:record(0, [(1, delivery("out:Root"))])]
