@@ -17,6 +17,7 @@
 11. Folding changes no over, total or hint, and never hides an entry.
 12. The remarks on missing records, and on a replacement that isn't on its target's ball, appear
     exactly when README.md says, and change nothing else on a card, in a log or in a simulation.
+13. A script means the same whichever line ends it has.
 
 ## Other rules
 - A log is one innings, with one running total. It doesn't end at ten wickets or at any number of

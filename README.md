@@ -38,8 +38,10 @@ script or the nodes break a rule, and 2 for a bad script or option.
 | `show C`, `log C` | Prints C's scorecard, or all its records. |
 
 A delivery is up to three parts joined by `+`, in this order: `wd` or `nb`, the runs, and
-`out:NAME`. So `nb+4` is worth five runs, and `1+out:Root` is a single and a wicket. `#` begins a
-comment. A script's network is perfect unless you give `--loss`, `--repeat` or `--delay`.
+`out:NAME`. So `nb+4` is worth five runs, and `1+out:Root` is a single and a wicket. A script's
+network is perfect unless you give `--loss`, `--repeat` or `--delay`.
+
+CR, LF and CRLF each end one line, in any mix. `#` begins a comment.
 
 ## When a scorer loses count
 Here B misses ball 3, so each later entry is one ball early:

@@ -24,7 +24,8 @@ type Invalid { message: Text }
 
 pub fn parse(text: Str, node_count: Int) -> List<Step> {
   var steps = List<Step>()
-  for at, line in text.lines() {
+  with_line_feeds = text.replace("\r\n", "\n").replace("\r", "\n")
+  for at, line in with_line_feeds.lines() {
     (before_comment, _) = line.cut('#')
     words = before_comment.words().list()
     if words.is_empty() { continue }

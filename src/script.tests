@@ -69,13 +69,14 @@ test "no comment changes what its line means, or why it's refused" (remark: Text
     "settle",
   )
 
-  commented = line + each("#", " #") + remark.replace("\n", " ")
+  commented = line + each("#", " #") + remark.replace("\n", " ").replace("\r", " ")
   expect complaint(commented) == complaint(line)
   if complaint(line) == "no complaint" { expect commands(commented) == commands(line) }
 }
 
 test "a mistake is reported with its line" {
   expect complaint("settle\nbowl") == "2: expected a command, but found 'bowl'"
+  expect complaint("#\ra") == "2: expected a command, but found 'a'"
   expect complaint("show D") == "1: expected a node from A to C, but found 'D'"
   expect complaint("wait -1") == "1: expected a number of ticks, but found '-1'"
   expect complaint("A records 0: 4") == "1: expected a ball from 1 to 4294967295, but found '0'"
