@@ -1087,3 +1087,11 @@ test "a script is played whether its lines end in CR, LF or both" with scenarios
       Only A has balls 1-3
     """)
 }
+
+test "a # inside a name is a bad script" with scenarios {
+  message = "expected a space before a comment, or a word without '#', but found 'out:Khan#2'"
+  with_tool(() => {
+    expect run_command("play", input: "A records 1: 1\nA records 2: out:Khan#2 4 6\nshow A\n")
+      == CommandResult { exit_code: 2, stderr: "scorers: line 2: {message}\n" }
+  })
+}
