@@ -50,13 +50,19 @@ test "each line end ends one line, in any mix" (lines: List<(Sample, Ending)>) {
   expect parse(byte_order_mark + text, 3) == steps
 }
 
-test "a comment needs no space before it" {
+fn hash_complaint(word: Str) -> Text {
+  "1: expected a space before a comment, or a word without '#', but found '{word}'"
+}
+
+test "a comment needs no space before it, unless it would split a word" {
   expect commands("A records 1: out:Root# 2") == [:record(0, [(1, delivery("out:Root"))])]
-  expect commands("A records 1: out:Root#bowled") == [:record(0, [(1, delivery("out:Root"))])]
+  expect complaint("A records 1: out:Root#bowled") == hash_complaint("out:Root#bowled")
   expect commands("A records 1: 4# boundary") == [:record(0, [(1, delivery("4"))])]
 }
 
-test "no comment changes what its line means, or why it's refused" (remark: Text) {
+test "a # that splits no word never changes what its line means, or why it's refused" (
+  remark: Text,
+) {
   line = each(
     "",
     "A records 1: 4",
@@ -69,9 +75,31 @@ test "no comment changes what its line means, or why it's refused" (remark: Text
     "settle",
   )
 
-  commented = line + each("#", " #") + remark.replace("\n", " ").replace("\r", " ")
+  (mark, rest) = (each("#", " #", "# "), remark.replace("\n", " ").replace("\r", " "))
+  commented = line + mark + rest
+  if not line.is_empty() and mark == "#" and rest.get(0) is some(next) and not next.is_space() {
+    word = "{line.words().last() else ""}#{rest.words().list()[0]}"
+    expect complaint(commented) == hash_complaint(word)
+    return
+  }
+
   expect complaint(commented) == complaint(line)
   if complaint(line) == "no complaint" { expect commands(commented) == commands(line) }
+}
+
+test "only a line's first # can split a word, and then the whole word is given" {
+  var line = "A records 1: 4"
+  for _ in 0..5 { line.add(each("6", "#", " ", "\t")) }
+
+  at = line.find('#') else return
+  var start = at, end = at + 1
+  while line[start - 1] is not ' ' | '\t' { start -= 1 }
+  while end < line.size and line[end] is not ' ' | '\t' { end += 1 }
+  if start < at and end > at + 1 {
+    expect complaint(line) == hash_complaint(line[start..end])
+  } else {
+    expect commands(line) == commands(line[..at])
+  }
 }
 
 test "a mistake is reported with its line" {
