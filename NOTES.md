@@ -59,6 +59,7 @@
 - Batters' names are one word with no `+` or `#`, and are compared exactly. Any delivery may have
   one dismissal.
 - Ball numbers and a delivery's runs go up to 4,294,967,295.
+- `4## boundary` is a bad script, since its first `#` is inside the word `4##`.
 - A script is checked before any of it is played, and stops at the first step that a device refuses.
 - A crash loses memory and unfinished writes. A disk is never lost.
 - Replies have no limit, so a slow network holds many copies of a backlog. Catching up on 450 overs

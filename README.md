@@ -41,7 +41,9 @@ A delivery is up to three parts joined by `+`, in this order: `wd` or `nb`, the 
 `out:NAME`. So `nb+4` is worth five runs, and `1+out:Root` is a single and a wicket. A script's
 network is perfect unless you give `--loss`, `--repeat` or `--delay`.
 
-CR, LF and CRLF each end one line, in any mix. `#` begins a comment.
+CR, LF and CRLF each end one line, in any mix. `#` begins a comment, which may hold any further `#`.
+But if a line's first `#` is inside a word, as in `out:Khan#2`, that's a bad script. `4# boundary`,
+`4 #boundary` and `4#` all begin comments.
 
 ## When a scorer loses count
 Here B misses ball 3, so each later entry is one ball early:

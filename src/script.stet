@@ -26,20 +26,29 @@ pub fn parse(text: Str, node_count: Int) -> List<Step> {
   var steps = List<Step>()
   with_line_feeds = text.replace("\r\n", "\n").replace("\r", "\n")
   for at, line in with_line_feeds.lines() {
-    (before_comment, _) = line.cut('#')
-    words = before_comment.words().list()
-    if words.is_empty() { continue }
-
     line_number = at + 1
-    command = parse_command(words, node_count) catch e {
+    found = parse_line(line, node_count) catch e {
       fail LineError { line_number, message: e.message }
     }
 
-    steps.push(Step { line_number, command })
+    if found is some(command) { steps.push(Step { line_number, command }) }
   }
 
   steps
 }
+
+// Returns none if the line is blank, or just a comment.
+fn parse_line(line: Str, node_count: Int) -> Command? {
+  if line.words().first_where(word => word.has('#')) is some(word) and is_split_by_hash(word) {
+    fail expected("a space before a comment, or a word without '#'", word)
+  }
+
+  (before_comment, _) = line.cut('#')
+  words = before_comment.words().list()
+  if words.is_empty() { none } else { parse_command(words, node_count) }
+}
+
+fn is_split_by_hash(word: Str) -> Bool { word.find('#') is some(at) and 0 < at < word.size - 1 }
 
 fn parse_command(words: [Str], node_count: Int) -> Command {
   match words {
