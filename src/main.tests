@@ -1095,3 +1095,14 @@ test "a # inside a name is a bad script" with scenarios {
       == CommandResult { exit_code: 2, stderr: "scorers: line 2: {message}\n" }
   })
 }
+
+test "a scorer who tries to undo a move's undo is told to make the move again" with scenarios {
+  input = "A records 1: 4\nA moves 1 to 2\nA undoes A2\nA undoes A3\nshow A\n"
+  with_tool(() => {
+    expect run_command("play", input: input) == CommandResult {
+      exit_code: 1,
+      stdout: "A1 ball 1: 4\nA2 ball 1: move 1 to 2\nA3 ball 1: undo A2\n",
+      stderr: "scorers: line 4: A3 is an undo, which is final, so make the move again\n",
+    }
+  })
+}
