@@ -1106,3 +1106,27 @@ test "a scorer who tries to undo a move's undo is told to make the move again" w
     }
   })
 }
+
+test "the advice on a final undo fits what it undid, if the device has that" with scenarios {
+  (second, advice) = each(
+    ("A records 2: 1", ", so record the ball again"),
+    ("A undoes A1: 6", ", so record the ball again"),
+    ("A moves 1 to 2", ", so make the move again"),
+  )
+
+  (steps, who, undo, has_arrived) = each(
+    ("A undoes A2", "A", "A3", true),
+    ("A undoes A2\nwait 1", "B", "A3", false),
+    ("A undoes A2\nsettle", "B", "A3", true),
+    ("settle\nB undoes A2\nsettle\nrestart A", "A", "B1", true),
+  )
+
+  attempt = "{who} undoes {undo}{each("", ": 6")}"
+  input = "disconnect B\nA records 1: 4\n{second}\nconnect B\n{steps}\n{attempt}"
+  message = "{undo} is an undo, which is final{if has_arrived { advice } else { "" }}"
+  with_tool(() => {
+    run = run_command("play", input: input)
+    expect run.exit_code == 1
+    expect run.stderr == "scorers: line {input.lines().size}: {message}\n"
+  })
+}
