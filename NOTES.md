@@ -46,7 +46,8 @@
   line comes after the folded one.
 - With `--slips`, simulated scorers miss balls or enter them twice, and mend that later by moves.
   `Moves:` is then printed even if it's 0, and `Records:` includes the moves.
-- An undo is final. To bring a ball back, record it again, and likewise for a move.
+- An undo is final. To bring a ball back, record it again, and likewise for a move. The refusal says
+  which of those to do, or neither if the undone record hasn't arrived.
 - A last ball whose entries are all undone leaves the card with no remark.
 - An undo takes out one record, and not the ball: the other scorer's entry for that ball still
   counts.

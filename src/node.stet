@@ -42,10 +42,13 @@ pub spec fn Output.sends(self, record: Record) -> Bool {
   @send is some(:to_all(message) | :reply(message)) and message.carries(record)
 }
 
+// What an undo took out, as far as this node knows.
+pub type Undone = entry | move | not_arrived
+
 pub type Refusal =
   | not_a_scorer
   | not_held(Id)
-  | nothing_to_undo(Id)
+  | nothing_to_undo(Id, Undone)
   | nothing_to_replace(Id)
   | nothing_to_move
 
@@ -189,7 +192,7 @@ pub fn Node.undo(edit self, target: Id, replacement: Delivery?) -> Output {
 
   if @scorer is none { fail Refusal.not_a_scorer }
   record = @book.records.get(target) else fail Refusal.not_held(target)
-  if record.action is :undo(_) { fail Refusal.nothing_to_undo(target) }
+  if record.action is :undo(undone) { fail Refusal.nothing_to_undo(target, @kind_of(undone)) }
   if record.action is :move(_) and replacement is not none {
     fail Refusal.nothing_to_replace(target)
   }
@@ -198,6 +201,11 @@ pub fn Node.undo(edit self, target: Id, replacement: Delivery?) -> Output {
     @book.ball_of(record),
     if replacement is some(delivery) { :replace(target, delivery) } else { :undo(target) },
   )
+}
+
+fn Node.kind_of(self, undone: Id) -> Undone {
+  record = @book.records.get(undone) else return :not_arrived
+  if record.action is :move(_) { :move } else { :entry }
 }
 
 // A move was written as things stood on this node, to be saved and shared.

@@ -17,7 +17,7 @@ test "an undo can't be undone, and nor can a record that isn't on the device" {
   var node = Node.start(:a, [entered(a(1), 1, "4"), undid(a(2), 1, a(1))])
   expect node.undo(b(1), none) fails :not_held(_)
   expect node.undo(a(3), none) fails :not_held(_)
-  expect node.undo(a(2), none) fails :nothing_to_undo(_)
+  expect node.undo(a(2), none) fails :nothing_to_undo(_, :entry)
 }
 
 test "a scoreboard can't write" {

@@ -151,7 +151,7 @@ fn Simulation.work(edit self, who: Address) {
     is_done = @attempt(who, job) catch e {
       match e {
         Down(_) | Refusal(:not_held(_)) => false
-        Refusal(:nothing_to_undo(id)) => {
+        Refusal(:nothing_to_undo(id, _)) => {
           fail Violation {
             message: "{id} was accepted as an entry, but is an undo on {name_of(who)}",
           }
