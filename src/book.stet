@@ -235,6 +235,8 @@ pub fn Book.ball_of(self, record: Record) -> Ball {
 
 // Returns whether a move that isn't undone took this entry, even if it's back where it began.
 pub fn Book.is_moved(self, id: Id) -> Bool {
+  claim result == not @is_unmoved_since(id, 0)
+
   placings = @placings.get(id) else return false
   placings.any(placing => not @undone.has(placing.by))
 }
@@ -320,10 +322,19 @@ pub fn Book.move_of(self, scorer: Scorer, shift: Shift) -> Move? {
   if landings.is_empty() { none } else { Move { shift, landings: Frozen.of(landings) } }
 }
 
-pub proof fn same_records_same_entries(ours: Book, theirs: Book) {
+pub proof fn same_records_same_places(ours: Book, theirs: Book) {
   require ours.records == theirs.records  // In any order.
 
-  claim ours.standing() == theirs.standing()
+  claim every id: Id { ours.is_undone(id) == theirs.is_undone(id) }
+  claim every id: Id {
+    every number: Int {
+      ours.is_unmoved_since(id, number) == theirs.is_unmoved_since(id, number)
+    }
+  }
+
+  claim every record: Record {
+    every ball: Ball { ours.sits_on(record, ball) == theirs.sits_on(record, ball) }
+  }
 
   prove every id: Id { ours.is_undone(id) == theirs.is_undone(id) }
   prove every by: Id {
@@ -331,17 +342,14 @@ pub proof fn same_records_same_entries(ours: Book, theirs: Book) {
       every ball: Ball { ours.moves(by, id, ball) == theirs.moves(by, id, ball) }
     }
   }
+}
 
-  prove every id: Id {
-    every number: Int {
-      ours.is_unmoved_since(id, number) == theirs.is_unmoved_since(id, number)
-    }
-  }
+pub proof fn same_records_same_entries(ours: Book, theirs: Book) {
+  require ours.records == theirs.records  // In any order.
 
-  prove every record: Record {
-    every ball: Ball { ours.sits_on(record, ball) == theirs.sits_on(record, ball) }
-  }
+  claim ours.standing() == theirs.standing()
 
+  same_records_same_places(ours, theirs)
   prove every entry: Entry { ours.stands(entry) == theirs.stands(entry) }
 
   same_members_sorted(ours.standing(), theirs.standing(), comes_before)

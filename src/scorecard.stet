@@ -226,6 +226,10 @@ pub fn Scorecard.of(log: Book) -> Scorecard {
   claim result.total.whole_overs() == result.overs.count(over => over.is_complete())
   claim result.total.spare_balls() == spare_balls_in(result.overs)
 
+  claim result.missing.is_of(log)
+  claim every stray: Stray { result.strays.has(stray) == strays.is_stray(log, stray) }
+  claim result.strays.strictly_sorted(strays.comes_before)
+
   lines = lines_of(log.standing())
   Scorecard {
     lines,
@@ -242,4 +246,6 @@ pub proof fn same_records_same_card(ours: Book, theirs: Book) {
   claim Scorecard.of(ours) == Scorecard.of(theirs)
 
   book.same_records_same_entries(ours, theirs)
+  missing.same_records_same_gaps(ours, theirs)
+  strays.same_records_same_strays(ours, theirs)
 }
