@@ -1,3 +1,4 @@
+import ./missing { Missing }
 import ./samples { a, b, delivery }
 import ./scorecard { Scorecard }
 
@@ -370,5 +371,19 @@ test "whatever fails, each card follows its total with just the records that it 
     expected = paper_waiting(paper)
     expect rows.filter(row => row.contains("waiting")) == expected
     expect rows[total_at + 1..].first_items(expected.size) == expected
+  })
+}
+
+test "whatever fails, the remarks on missing records and strays change no other row" (
+  seed: u64,
+  loss: Bad,
+  repeat: Bad,
+) {
+  play_beside_paper(seed, loss, repeat, correcting_step, (held, _) => {
+    card = Scorecard.of(held)
+    plain = Scorecard { ..card, missing: Missing { a: [], b: [] }, strays: [] }
+    rows = display.card_lines(card)
+    expect rows.filter(row => not row.contains("waiting") and not row.contains("replaces"))
+      == display.card_lines(plain)
   })
 }
