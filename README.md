@@ -90,7 +90,8 @@ balls. Only the scorers know which was meant, so the card keeps its total, and e
 
 If ball 3 was meant, the replacement's scorer moves it there, with `A moves 2 to 3`. That takes all
 of A's entries on ball 2, so if one of them belongs there, undo A1 instead, and record it again on
-ball 3. If ball 2 was meant, undo A1 and record it again there.
+ball 3. If ball 2 was meant, A1 can stay, but undo any other correction of B2 that's on ball 3, or
+the delivery counts twice.
 
 The card has this line for each replacement that stands, once its own target has arrived. It leaves
 out one that was itself taken by a move that isn't undone, since its scorer put it there.
@@ -130,7 +131,7 @@ printed from those, including the text of every dispute line, are only tested.
 
 **The card**
 - Two nodes that hold the same records, moves included, in any order, work out the same overs,
-  totals and disputes.
+  totals, disputes, missing records and replacements left behind.
 - An entry stands, and so is on the card, exactly when the node holds it and holds no undo of it.
   It doesn't matter how many undos name it, or which came first.
 - Of the entries that sit on the same ball, just one counts: A's latest, or else B's latest.
@@ -147,6 +148,11 @@ printed from those, including the text of every dispute line, are only tested.
 - A folded run is three or more consecutive balls on each of which A's latest entry differs from
   B's, and it's as long as it can be. Each scorer's version of it is their latest delivery for each
   ball, in order, and A's is the one that counts.
+- The card waits for exactly the records that the node lacks although it holds a later one by the
+  same scorer. Each scorer's come lowest first, in ranges that are as long as they can be.
+- It points out a replacement exactly when that stands, no move that isn't undone took it, and its
+  own target is on the node and sits on another ball. Each comes once, with both balls, in order of
+  its ball, then A's before B's, then lowest number first.
 
 **Moves**
 - A move takes just its scorer's own entries that stand in its range on that device. A scorer's
@@ -193,8 +199,12 @@ The tests make each of these checks fail, by giving it bad books or too little t
 - The printed text of cards and logs, that only disputed balls are listed as disputed, and the lists
   of balls that one scorer or nobody has.
 - That folding leaves the printed overs, total and hint alone, and the order of the dispute lines.
+- Where the lines on missing records and replacements left behind are printed, and that they change
+  no other line. Amid faults, each node's are compared with a simple model's.
 - The "Out of step" hint, which is compared with a search of every pair of balls.
 - That a new move isn't already undone. Amid faults, each node is compared with a simple model.
-- Reading scripts and options, and handing each step of a script to the right device.
+- Reading scripts, with their line ends and comments, and options, and handing each step of a script
+  to the right device.
+- The reason and the advice that a refusal gives.
 - The network's odds, and the simulated innings and scorers.
 - That `settle` stops as soon as the nodes agree, and that its ticks don't slow as the log grows.
