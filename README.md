@@ -93,8 +93,9 @@ of A's entries on ball 2, so if one of them belongs there, undo A1 instead, and 
 ball 3. If ball 2 was meant, A1 can stay, but undo any other correction of B2 that's on ball 3, or
 the delivery counts twice.
 
-The card has this line for each replacement that stands, once its own target has arrived. It leaves
-out one that was itself taken by a move that isn't undone, since its scorer put it there.
+The card has this line for each standing replacement whose own target is on the device and sits on
+another ball. It leaves out one that was itself taken by a move that isn't undone, since its scorer
+put it there.
 
 Its limit: a move doesn't take an entry that's already replaced on that device. So the other
 scorer's replacement can stay behind, along with its target, without this line.
