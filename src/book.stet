@@ -68,8 +68,9 @@ pub fn Record.delivery(self) -> read Delivery? {
   }
 }
 
-// Orders entries by ball, with A's before B's, and each scorer's latest first.
-pub fn comes_before(first: Entry, second: Entry) -> Bool {
+// Orders entries by ball, with A's before B's, and each scorer's latest first. So a ball's first
+// entry is the one that counts.
+pub fn by_ball_latest_first(first: Entry, second: Entry) -> Bool {
   if first.ball != second.ball { return first.ball < second.ball }
   if first.id.scorer != second.id.scorer { return first.id.scorer is :a }
   first.id.number > second.id.number
@@ -253,7 +254,7 @@ pub spec fn Book.stands(self, entry: Entry) -> Bool {
 // Returns the entries that haven't been undone, in the same order on every node.
 pub fn Book.standing(self) -> List<Entry> {
   claim every entry: Entry { result.has(entry) == @stands(entry) }
-  claim result.strictly_sorted(comes_before)
+  claim result.strictly_sorted(by_ball_latest_first)
 
   var entries = List<Entry>()
   for id, record in @records {
@@ -270,7 +271,7 @@ pub fn Book.standing(self) -> List<Entry> {
     }
   }
 
-  entries.sort_with(comes_before)
+  entries.sort_with(by_ball_latest_first)
   entries
 }
 
@@ -352,5 +353,5 @@ pub proof fn same_records_same_entries(ours: Book, theirs: Book) {
   same_records_same_places(ours, theirs)
   prove every entry: Entry { ours.stands(entry) == theirs.stands(entry) }
 
-  same_members_sorted(ours.standing(), theirs.standing(), comes_before)
+  same_members_sorted(ours.standing(), theirs.standing(), by_ball_latest_first)
 }

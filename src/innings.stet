@@ -1,4 +1,4 @@
-// Makes up a plausible innings, and the slips that a scorer might make in recording it.
+// Makes up a plausible innings, and what a scorer who misreads a ball might write down.
 import random
 import ./cricket { Delivery, balls_per_over }
 

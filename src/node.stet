@@ -48,8 +48,8 @@ pub type Undone = entry | move | not_arrived
 pub type Refusal =
   | not_a_scorer
   | not_held(Id)
-  | nothing_to_undo(Id, Undone)
-  | nothing_to_replace(Id)
+  | undo_is_final(Id, Undone)
+  | cannot_replace_move(Id)
   | nothing_to_move
 
 pub type Node {
@@ -192,9 +192,9 @@ pub fn Node.undo(edit self, target: Id, replacement: Delivery?) -> Output {
 
   if @scorer is none { fail Refusal.not_a_scorer }
   record = @book.records.get(target) else fail Refusal.not_held(target)
-  if record.action is :undo(undone) { fail Refusal.nothing_to_undo(target, @kind_of(undone)) }
+  if record.action is :undo(undone) { fail Refusal.undo_is_final(target, @kind_of(undone)) }
   if record.action is :move(_) and replacement is not none {
-    fail Refusal.nothing_to_replace(target)
+    fail Refusal.cannot_replace_move(target)
   }
 
   @write(

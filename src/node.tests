@@ -17,7 +17,7 @@ test "an undo can't be undone, and nor can a record that isn't on the device" {
   var node = Node.start(:a, [entered(a(1), 1, "4"), undid(a(2), 1, a(1))])
   expect node.undo(b(1), none) fails :not_held(_)
   expect node.undo(a(3), none) fails :not_held(_)
-  expect node.undo(a(2), none) fails :nothing_to_undo(_, :entry)
+  expect node.undo(a(2), none) fails :undo_is_final(_, :entry)
 }
 
 test "a scoreboard can't write" {
@@ -41,7 +41,7 @@ test "a moved entry is undone where it sits, and a move under its first ball" {
   held = [entered(b(1), 3, "4")]
   var node = Node.start(:a, held + [moved(b(2), held, 2, 3, 7)])
   expect node.undo(b(1), delivery("6")).saves == [replaced(a(1), 8, b(1), "6")]
-  expect node.undo(b(2), delivery("6")) fails :nothing_to_replace(_)
+  expect node.undo(b(2), delivery("6")) fails :cannot_replace_move(_)
   expect node.undo(b(2), none).saves == [undid(a(2), 2, b(2))]
   expect node.undo(b(1), none).saves == [undid(a(3), 3, b(1))]
 }

@@ -62,10 +62,10 @@ fn refusal_text(refusal: Refusal, command: Command) -> Text {
     :not_a_scorer if command is :move(_, _) => "only A and B can move entries"
     :not_a_scorer => "only A and B can record or undo"
     :not_held(id) => "{id} isn't on this device"
-    :nothing_to_undo(id, :entry) => "{id} is an undo, which is final, so record the ball again"
-    :nothing_to_undo(id, :move) => "{id} is an undo, which is final, so make the move again"
-    :nothing_to_undo(id, :not_arrived) => "{id} is an undo, which is final"
-    :nothing_to_replace(id) => "{id} is a move, which can be undone but not replaced"
+    :undo_is_final(id, :entry) => "{id} is an undo, which is final, so record the ball again"
+    :undo_is_final(id, :move) => "{id} is an undo, which is final, so make the move again"
+    :undo_is_final(id, :not_arrived) => "{id} is an undo, which is final"
+    :cannot_replace_move(id) => "{id} is a move, which can be undone but not replaced"
     :nothing_to_move => "none of this scorer's entries stands on those balls"
   }
 }

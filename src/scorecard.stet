@@ -8,7 +8,7 @@ import ./strays { Stray }
 // One ball, with every entry that stands for it.
 pub type Line { pub readonly entries: List<Entry> } where entries.size > 0
   claim every entry in @entries { entry.ball == @entries[0].ball }
-  claim @entries.strictly_sorted(book.comes_before)
+  claim @entries.strictly_sorted(book.by_ball_latest_first)
 
 pub fn Line.ball(self) -> Ball { @entries[0].ball }
 
@@ -68,7 +68,7 @@ pub proof fn has_a_line(lines: [Line], entry: Entry) {
 }
 
 fn lines_of(entries: [Entry]) -> List<Line> {
-  proved require entries.strictly_sorted(book.comes_before)
+  proved require entries.strictly_sorted(book.by_ball_latest_first)
 
   claim result.flat_map(line => line.entries) == entries
   claim has_each_ball_once(result)
@@ -228,7 +228,7 @@ pub fn Scorecard.of(log: Book) -> Scorecard {
 
   claim result.missing.is_of(log)
   claim every stray: Stray { result.strays.has(stray) == strays.is_stray(log, stray) }
-  claim result.strays.strictly_sorted(strays.comes_before)
+  claim result.strays.strictly_sorted(strays.by_ball_earliest_first)
 
   lines = lines_of(log.standing())
   Scorecard {

@@ -151,12 +151,12 @@ fn Simulation.work(edit self, who: Address) {
     is_done = @attempt(who, job) catch e {
       match e {
         Down(_) | Refusal(:not_held(_)) => false
-        Refusal(:nothing_to_undo(id, _)) => {
+        Refusal(:undo_is_final(id, _)) => {
           fail Violation {
             message: "{id} was accepted as an entry, but is an undo on {name_of(who)}",
           }
         }
-        Refusal(:nothing_to_replace(id)) => {
+        Refusal(:cannot_replace_move(id)) => {
           fail Violation {
             message: "{id} was accepted as an entry, but is a move on {name_of(who)}",
           }

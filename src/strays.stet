@@ -18,8 +18,8 @@ pub spec fn is_stray(log: Book, stray: Stray) -> Bool {
     and stray.ball != stray.target_ball
 }
 
-// Orders strays by ball, with A's before B's, and each scorer's earliest first.
-pub fn comes_before(first: Stray, second: Stray) -> Bool {
+// Orders strays by ball, with A's before B's, and each scorer's earliest first, as in the log.
+pub fn by_ball_earliest_first(first: Stray, second: Stray) -> Bool {
   if first.ball != second.ball { return first.ball < second.ball }
   if first.id.scorer != second.id.scorer { return first.id.scorer is :a }
   first.id.number < second.id.number
@@ -44,7 +44,7 @@ fn stray_of(log: Book, record: Record) -> Stray? {
 
 pub fn find(log: Book) -> List<Stray> {
   claim every stray: Stray { result.has(stray) == is_stray(log, stray) }
-  claim result.strictly_sorted(comes_before)
+  claim result.strictly_sorted(by_ball_earliest_first)
 
   var found = List<Stray>()
   for _, record in log.records {
@@ -59,7 +59,7 @@ pub fn find(log: Book) -> List<Stray> {
     if stray_of(log, record) is some(stray) { found.push(stray) }
   }
 
-  found.sort_with(comes_before)
+  found.sort_with(by_ball_earliest_first)
   found
 }
 
@@ -70,5 +70,5 @@ pub proof fn same_records_same_strays(ours: Book, theirs: Book) {
 
   book.same_records_same_places(ours, theirs)
   prove every stray: Stray { is_stray(ours, stray) == is_stray(theirs, stray) }
-  same_members_sorted(find(ours), find(theirs), comes_before)
+  same_members_sorted(find(ours), find(theirs), by_ball_earliest_first)
 }
