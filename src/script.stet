@@ -39,16 +39,28 @@ pub fn parse(text: Str, node_count: Int) -> List<Step> {
 
 // Returns none if the line is blank, or just a comment.
 fn parse_line(line: Str, node_count: Int) -> Command? {
-  if line.words().first_where(word => word.has('#')) is some(word) and is_split_by_hash(word) {
-    fail expected("a space before a comment, or a word without '#'", word)
-  }
-
-  (before_comment, _) = line.cut('#')
-  words = before_comment.words().list()
+  words = words_before_comment(line)
   if words.is_empty() { none } else { parse_command(words, node_count) }
 }
 
-fn is_split_by_hash(word: Str) -> Bool { word.find('#') is some(at) and 0 < at < word.size - 1 }
+fn words_before_comment(line: Str) -> List<Str> {
+  var words = List<Str>()
+  for word in line.words() {
+    (before, after) = word.cut('#')
+    if not before.is_empty() { words.push(before) }
+    comment = after else continue
+
+    // A # inside a word, as in out:Khan#2, may be meant as part of a name. Taking it for a comment
+    // would silently shorten the name, and drop the deliveries that follow it.
+    if not before.is_empty() and not comment.is_empty() {
+      fail expected("a space before a comment, or a word without '#'", word)
+    }
+
+    break
+  }
+
+  words
+}
 
 fn parse_command(words: [Str], node_count: Int) -> Command {
   match words {
