@@ -7,6 +7,8 @@ import ./display
 import ./network { Address, Conditions, Network, Packet, name_of }
 import ./node { Event, Message, Node, Output, undoing }
 
+part ground_proofs
+
 pub type NodeCount = Int where 2 <= it <= 26
 
 pub data Setup {
@@ -119,19 +121,6 @@ pub fn Ground.book(self, address: Address) -> read Book {
 
   some(running) = @devices[address].node else fail Down { address }
   running.book
-}
-
-// Whatever has happened at a ground, no identity names two records, on one device or on two.
-pub proof fn one_record_per_identity(
-  at: Ground,
-  here: Int,
-  there: Int,
-  one: Record,
-  other: Record,
-) {
-  require at.has_saved(here, one) and at.has_saved(there, other) and one.id == other.id
-
-  claim one == other
 }
 
 // The record is on the device's disk, under an identity that no device had before.
@@ -282,20 +271,6 @@ pub fn Ground.tick(edit self) {
     if not @is_up(address) { continue }
     _ = @carry_out(address, :tick, sender: none) catch _ { panic("a node refused a tick") }
   }
-}
-
-// Whatever has happened at a ground, any two nodes that are up are one exchange each way from
-// showing the same card.
-pub fn any_two_can_catch_up(at: Ground, here: Address, there: Address) -> Bool {
-  claim result
-
-  some(one) = at.devices[here].node else return true
-  some(other) = at.devices[there].node else return true
-
-  // The two books agree, since they hold only saved records, and those match their authors' disks.
-  prove every _, record in one.book.records { at.has_saved(here, record) }
-  prove every _, record in other.book.records { at.has_saved(there, record) }
-  node.catching_up_gives_one_card(one, other)
 }
 
 // The nodes that are up and connected all hold the same records.
