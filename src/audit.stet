@@ -48,8 +48,8 @@ pub fn common_card(books: [read Book]) -> Scorecard {
 // The moves alone have put each entry on the ball that it was about. This comes before the last
 // corrections, which would hide a bad move by replacing the entries that it misplaced.
 pub fn check_entries_are_in_place(card: Scorecard, true_balls: Map<Id, Ball>) {
-  for line in card.lines {
-    for entry in line.entries {
+  for slot in card.slots {
+    for entry in slot.entries {
       if true_balls.get(entry.id) is some(ball) and ball != entry.ball {
         fail Violation { message: "{entry.id} is about ball {ball}, but sits on ball {entry.ball}" }
       }
@@ -59,8 +59,8 @@ pub fn check_entries_are_in_place(card: Scorecard, true_balls: Map<Id, Ball>) {
 
 // The card has every ball, and each entry on it is right, including those that don't count.
 pub fn check_card_is(card: Scorecard, bowled: [Delivery]) {
-  is_right = card.lines.size == bowled.size and card.lines.all(line => {
-    line.entries.all(entry => bowled.get(entry.ball - 1) == entry.delivery)
+  is_right = card.slots.size == bowled.size and card.slots.all(slot => {
+    slot.entries.all(entry => bowled.get(entry.ball - 1) == entry.delivery)
   })
 
   if not is_right {

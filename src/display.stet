@@ -4,7 +4,7 @@ import ./book { Book, Entry, Id, Record, Scorer, Shift }
 import ./folding { Run }
 import ./missing { Missing }
 import ./node { Message }
-import ./scorecard { Line, Over, Score, Scorecard }
+import ./scorecard { Over, Score, Scorecard, Slot }
 import ./spans { Span, gaps_in, spans_of }
 import ./strays { Stray }
 import ./stretch { Stretch }
@@ -14,19 +14,17 @@ pub fn score_text(score: Score) -> Text {
   "{score.runs}/{score.wickets} in {score.whole_overs()}.{score.spare_balls()} overs"
 }
 
-pub fn section(title: Str, lines: [Text]) -> List<Text> {
-  ["{title}:"] + lines.map(line => "  {line}")
-}
+pub fn section(title: Str, rows: [Text]) -> List<Text> { ["{title}:"] + rows.map(row => "  {row}") }
 
-pub fn card_lines(card: Scorecard) -> List<Text> {
-  claim every run in folding.runs_of(card.lines) {
+pub fn card_rows(card: Scorecard) -> List<Text> {
+  claim every run in folding.runs_of(card.slots) {
     every row in run_rows(run) { result.has(row) }
   }
 
   var rows = over_rows(card) + ["Total: {score_text(card.total)}"]
   if waiting_text(card.missing) is some(row) { rows.push(row) }
-  if stretch.out_of_step(card.lines) is some(found) { rows.push(hint_text(found)) }
-  rows + queries(card.lines) + card.strays.map(stray_text)
+  if stretch.out_of_step(card.slots) is some(found) { rows.push(hint_text(found)) }
+  rows + queries(card.slots) + card.strays.map(stray_text)
 }
 
 fn waiting_text(lacking: Missing) -> Text? {
@@ -59,31 +57,31 @@ fn over_rows(card: Scorecard) -> List<Text> {
 }
 
 fn over_cells(number: Int, over: Over) -> List<Text> {
-  balls = Span { first: over.lines[0].ball(), last: over.lines[over.lines.size - 1].ball() }
-  marks = over.lines.map(mark).join(" ")
+  balls = Span { first: over.slots[0].ball(), last: over.slots[over.slots.size - 1].ball() }
+  marks = over.slots.map(mark).join(" ")
   ["{number}", "{balls}", "{over.score.runs}", "{over.so_far.runs}/{over.so_far.wickets}", marks]
 }
 
-fn mark(line: Line) -> Text {
-  if line.is_disputed() { "{line.counted().notation()}?" } else { line.counted().notation() }
+fn mark(slot: Slot) -> Text {
+  if slot.is_disputed() { "{slot.counted().notation()}?" } else { slot.counted().notation() }
 }
 
 // What the scorers should look into. A ball that one of them missed, or has struck out while the
 // other hasn't, is a disagreement too, though it may only be a record that's still on its way.
-fn queries(lines: [Line]) -> List<Text> {
-  claim every run in folding.runs_of(lines) {
+fn queries(slots: [Slot]) -> List<Text> {
+  claim every run in folding.runs_of(slots) {
     every row in run_rows(run) { result.has(row) }
   }
 
-  var found = dispute_rows(folding.runs_of(lines))
+  var found = dispute_rows(folding.runs_of(slots))
   for scorer in Scorer.all {
-    alone = lines.filter(line => line.entries.all(entry => entry.id.scorer == scorer))
+    alone = slots.filter(slot => slot.entries.all(entry => entry.id.scorer == scorer))
     if not alone.is_empty() {
       found.push("Only {scorer.letter} has {balls_text(spans_of(balls_of(alone)))}")
     }
   }
 
-  gaps = gaps_in(balls_of(lines))
+  gaps = gaps_in(balls_of(slots))
   if not gaps.is_empty() { found.push("Nobody has {balls_text(gaps)}") }
   found
 }
@@ -101,7 +99,7 @@ fn dispute_rows(runs: [Run]) -> List<Text> {
 
 fn run_rows(run: Run) -> List<Text> {
   claim if run.is_folded() { result.has(folded_text(run)) }
-  claim every line in run.listed_singly() { result.has(dispute_text(line)) }
+  claim every slot in run.listed_singly() { result.has(dispute_text(slot)) }
 
   singles = run.listed_singly().map(dispute_text)
   if run.is_folded() { [folded_text(run)] + singles } else { singles }
@@ -123,11 +121,11 @@ fn version_text(run: Run, scorer: Scorer) -> Text {
   "{scorer.letter} says {words.join(" ")}"
 }
 
-fn dispute_text(line: Line) -> Text {
-  claim every entry in line.entries { result.contains(side_text(entry)) }
+fn dispute_text(slot: Slot) -> Text {
+  claim every entry in slot.entries { result.contains(side_text(entry)) }
 
-  sides = line.entries.map(side_text).join(", ")
-  "Ball {line.ball()} is disputed: {sides} (counting {line.counted_entry().id})"
+  sides = slot.entries.map(side_text).join(", ")
+  "Ball {slot.ball()} is disputed: {sides} (counting {slot.counted_entry().id})"
 }
 
 fn side_text(entry: Entry) -> Text { "{entry.id} says {entry.delivery.notation()}" }
@@ -141,18 +139,18 @@ pub fn both_entries_are_shown(log: Book, one: Entry, other: Entry) -> ProofOnly<
   claim result
 
   card = Scorecard.of(log)
-  rows = card_lines(card)
+  rows = card_rows(card)
   (one_says, other_says) = (side_text(one), side_text(other))
-  proof scorecard.has_a_line(card.lines, one)
-  proof scorecard.has_a_line(card.lines, other)
-  line = card.lines.first_where(line => line.entries.has(one)) else return proof_only(false)
-  runs = folding.runs_of(card.lines)
-  proof folding.has_a_run(runs, line)
-  run = runs.first_where(run => run.lines.has(line)) else return proof_only(false)
+  proof scorecard.has_a_slot(card.slots, one)
+  proof scorecard.has_a_slot(card.slots, other)
+  slot = card.slots.first_where(slot => slot.entries.has(one)) else return proof_only(false)
+  runs = folding.runs_of(card.slots)
+  proof folding.has_a_run(runs, slot)
+  run = runs.first_where(run => run.slots.has(slot)) else return proof_only(false)
   own_rows = run_rows(run)
   prove every row in own_rows { rows.has(row) }
-  if run.listed_singly().has(line) {
-    dispute = dispute_text(line)
+  if run.listed_singly().has(slot) {
+    dispute = dispute_text(slot)
     prove rows.has(dispute)
     return proof_only(any row in rows { row.contains(one_says) and row.contains(other_says) })
   }
@@ -167,7 +165,7 @@ pub fn both_entries_are_shown(log: Book, one: Entry, other: Entry) -> ProofOnly<
   )
 }
 
-fn balls_of(lines: [Line]) -> List<Int> { lines.map(line => Int(line.ball())) }
+fn balls_of(slots: [Slot]) -> List<Int> { slots.map(slot => Int(slot.ball())) }
 
 fn balls_text(spans: [Span]) -> Text {
   noun = if spans is [only] and only.first == only.last { "ball" } else { "balls" }
@@ -200,18 +198,18 @@ pub fn message_text(message: Message) -> Text {
 }
 
 // Lists every record, undone or not, by the ball that it was written for and then by identity.
-pub fn log_lines(log: Book) -> List<Text> {
+pub fn log_rows(log: Book) -> List<Text> {
   records =
     log.records.values().sorted_by(record => (record.ball, Int(record.id.scorer), record.id.number))
   records.map(record => {
-    var line = record_text(record)
+    var row = record_text(record)
     ball = log.ball_of(record)
-    if ball != record.ball { line.add(" (now ball {ball})") }
-    if log.undone.has(record.id) { line.add(" (undone)") }
+    if ball != record.ball { row.add(" (now ball {ball})") }
+    if log.undone.has(record.id) { row.add(" (undone)") }
     if log.awaits_target_of(record) and record.target() is some(target) {
-      line.add(" ({target} hasn't arrived)")
+      row.add(" ({target} hasn't arrived)")
     }
 
-    line
+    row
   })
 }

@@ -1,6 +1,6 @@
 import ./samples { a, b, book_of, entered, moved, replaced, undid }
 
-fn shown(records: [Record]) -> Text { card_lines(Scorecard.of(book_of(records))).join("\n") }
+fn shown(records: [Record]) -> Text { card_rows(Scorecard.of(book_of(records))).join("\n") }
 
 test "an empty card has just a total" { expect shown([]) == "Total: 0/0 in 0.0 overs" }
 
@@ -101,7 +101,7 @@ test "replacements left on one ball come with A's first, and then by number" {
 
 test "the log marks what's undone, and an undo whose target hasn't arrived" {
   log = book_of([undid(b(1), 2, a(2)), replaced(a(3), 1, a(1), "6"), entered(a(1), 1, "4")])
-  expect log_lines(log).join("\n") == """
+  expect log_rows(log).join("\n") == """
     A1 ball 1: 4 (undone)
     A3 ball 1: replace A1 with 6
     B1 ball 2: undo A2 (A2 hasn't arrived)
@@ -116,7 +116,7 @@ test "the log keeps its order, and says where an entry now sits before any other
   ]
   records.push(moved(b(4), records, 1, 3, 5))
   records.push(moved(b(5), records, 7, 7, 3))
-  expect log_lines(book_of(records + [undid(a(1), 6, b(2))])).join("\n") == """
+  expect log_rows(book_of(records + [undid(a(1), 6, b(2))])).join("\n") == """
     B1 ball 1: 4 (now ball 5)
     B4 ball 1: move 1-3 to 5-7
     B2 ball 2: replace A9 with 6 (now ball 6) (undone) (A9 hasn't arrived)

@@ -2,7 +2,7 @@ import ./book { Record }
 import ./samples { a, b, book_of, entered, moved, sheet, undid }
 import ./scorecard { Scorecard }
 
-fn runs_for(records: [Record]) -> List<Run> { runs_of(Scorecard.of(book_of(records)).lines) }
+fn runs_for(records: [Record]) -> List<Run> { runs_of(Scorecard.of(book_of(records)).slots) }
 
 fn spans(records: [Record]) -> Text {
   runs_for(records).map(run => "{run.first()}-{run.last()}").join(" ")
@@ -36,5 +36,5 @@ test "a version is of the scorer's latest entries that stand" {
 test "a folded ball is listed singly only if a scorer's own entries for it differ" {
   later = [entered(a(5), 1, "6"), entered(a(6), 2, "2"), entered(b(5), 4, "6")]
   [run] = runs_for(sheet(:a, "1 2 3 4") + sheet(:b, "0 0 0 0") + later) else panic("not one run")
-  expect run.listed_singly().map(line => Int(line.ball())) == [1, 4]
+  expect run.listed_singly().map(slot => Int(slot.ball())) == [1, 4]
 }

@@ -332,7 +332,7 @@ test "whatever fails, each card ends with just the replacements that were left b
   repeat: Bad,
 ) {
   play_beside_paper(seed, loss, repeat, correcting_step, (held, paper) => {
-    rows = display.card_lines(Scorecard.of(held))
+    rows = display.card_rows(Scorecard.of(held))
     first = rows.find_where(row => row.contains("replaces")) else rows.size
     expect rows[first..] == paper_strays(paper)
   })
@@ -366,7 +366,7 @@ test "whatever fails, each card follows its total with just the records that it 
   repeat: Bad,
 ) {
   play_beside_paper(seed, loss, repeat, correcting_step, (held, paper) => {
-    rows = display.card_lines(Scorecard.of(held))
+    rows = display.card_rows(Scorecard.of(held))
     total_at = rows.find_where(row => row.starts_with("Total")) else panic("no total")
     expected = paper_waiting(paper)
     expect rows.filter(row => row.contains("waiting")) == expected
@@ -382,8 +382,8 @@ test "whatever fails, the remarks on missing records and strays change no other 
   play_beside_paper(seed, loss, repeat, correcting_step, (held, _) => {
     card = Scorecard.of(held)
     plain = Scorecard { ..card, missing: Missing { a: [], b: [] }, strays: [] }
-    rows = display.card_lines(card)
+    rows = display.card_rows(card)
     expect rows.filter(row => not row.contains("waiting") and not row.contains("replaces"))
-      == display.card_lines(plain)
+      == display.card_rows(plain)
   })
 }

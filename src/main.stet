@@ -75,7 +75,7 @@ fn simulate_innings(plan: Plan, setup: Setup) -> u8 {
     return io.report(1, "scorers: {system.unquoted_line("{violation}")}")
   }
 
-  for line in report.lines(plan, outcome) { Console.print(line) }
+  for row in report.rows(plan, outcome) { Console.print(row) }
   0
 }
 

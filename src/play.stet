@@ -42,8 +42,8 @@ fn perform(edit at: Ground, command: Command) {
     :crash(who) => at.crash(who)
     :restart(who) => at.restart(who)
     :show(who) =>
-      print_section("Card on {name_of(who)}", display.card_lines(Scorecard.of(at.book(who))))
-    :log(who) => print_section("Log on {name_of(who)}", display.log_lines(at.book(who)))
+      print_section("Card on {name_of(who)}", display.card_rows(Scorecard.of(at.book(who))))
+    :log(who) => print_section("Log on {name_of(who)}", display.log_rows(at.book(who)))
     :wait(ticks) => for _ in 0..ticks { at.tick() }
     :settle => at.settle()
   }
@@ -53,8 +53,8 @@ fn print_record(at: Ground, who: Address, id: Id) {
   Console.print(display.record_text(at.book(who).records[id]))
 }
 
-fn print_section(title: Str, lines: [Text]) {
-  for line in display.section(title, lines) { Console.print(line) }
+fn print_section(title: Str, rows: [Text]) {
+  for row in display.section(title, rows) { Console.print(row) }
 }
 
 fn refusal_text(refusal: Refusal, command: Command) -> Text {

@@ -4,12 +4,12 @@ import ./display
 import ./scorecard { Scorecard }
 import ./simulation { Outcome, Plan }
 
-pub fn lines(plan: Plan, outcome: Outcome) -> List<Text> {
+pub fn rows(plan: Plan, outcome: Outcome) -> List<Text> {
   counts = outcome.counts
   records = outcome.log.records
   undos = records.count((_, record) => record.target() is not none)
   moves = records.count((_, record) => record.action is :move(_))
-  card = display.card_lines(Scorecard.of(outcome.log))
+  card = display.card_rows(Scorecard.of(outcome.log))
   corrections = outcome.final_corrections.with_noun("more record", "more records")
   score = display.score_text(outcome.final_card.total)
 

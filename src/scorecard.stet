@@ -5,15 +5,15 @@ import ./cricket { Delivery, balls_per_over }
 import ./missing { Missing }
 import ./strays { Stray }
 
-// One ball, with every entry that stands for it.
-pub type Line { pub readonly entries: List<Entry> } where entries.size > 0
+// One ball's place on the card, with every entry that stands for that ball.
+pub type Slot { pub readonly entries: List<Entry> } where entries.size > 0
   claim every entry in @entries { entry.ball == @entries[0].ball }
   claim @entries.strictly_sorted(book.by_ball_latest_first)
 
-pub fn Line.ball(self) -> Ball { @entries[0].ball }
+pub fn Slot.ball(self) -> Ball { @entries[0].ball }
 
 // Returns the one entry that counts: A's latest, or else B's latest.
-pub fn Line.counted_entry(self) -> read Entry {
+pub fn Slot.counted_entry(self) -> read Entry {
   claim @entries.has(result)
   claim (result.id.scorer is :a) == @entries.any(entry => entry.id.scorer is :a)
   claim every entry in @entries {
@@ -23,7 +23,7 @@ pub fn Line.counted_entry(self) -> read Entry {
   @entries[0]
 }
 
-pub fn Line.latest_by(self, scorer: Scorer) -> read Entry? {
+pub fn Slot.latest_by(self, scorer: Scorer) -> read Entry? {
   claim (result is not none) == @entries.any(entry => entry.id.scorer == scorer)
   claim if result is some(latest) {
     @entries.has(latest) and latest.id.scorer == scorer and every entry in @entries {
@@ -34,14 +34,14 @@ pub fn Line.latest_by(self, scorer: Scorer) -> read Entry? {
   @entries.first_where(entry => entry.id.scorer == scorer)
 }
 
-pub fn Line.counted(self) -> read Delivery {
+pub fn Slot.counted(self) -> read Delivery {
   claim @entries.any(entry => entry.delivery == result)
   claim result == @counted_entry().delivery
 
   @counted_entry().delivery
 }
 
-pub fn Line.is_disputed(self) -> Bool {
+pub fn Slot.is_disputed(self) -> Bool {
   claim result == any one in @entries {
     any other in @entries { one.delivery != other.delivery }
   }
@@ -49,44 +49,44 @@ pub fn Line.is_disputed(self) -> Bool {
   @entries.any(entry => entry.delivery != @counted())
 }
 
-// Each line is about one ball, and no ball has two lines, so none can count twice.
-pub spec fn has_each_ball_once(lines: [Line]) -> Bool {
-  every j, line in lines {
-    (every entry in line.entries { entry.ball == line.ball() })
-      and (every i in 0..j { lines[i].ball() < line.ball() })
+// Each slot is about one ball, and no ball has two slots, so none can count twice.
+pub spec fn has_each_ball_once(slots: [Slot]) -> Bool {
+  every j, slot in slots {
+    (every entry in slot.entries { entry.ball == slot.ball() })
+      and (every i in 0..j { slots[i].ball() < slot.ball() })
   }
 }
 
-pub proof fn has_a_line(lines: [Line], entry: Entry) {
-  require lines.flat_map(line => line.entries).has(entry)
+pub proof fn has_a_slot(slots: [Slot], entry: Entry) {
+  require slots.flat_map(slot => slot.entries).has(entry)
 
-  claim any line in lines { line.entries.has(entry) }
+  claim any slot in slots { slot.entries.has(entry) }
 
-  if lines.last() is some(last) and not last.entries.has(entry) {
-    has_a_line(lines[..lines.size - 1], entry)
+  if slots.last() is some(last) and not last.entries.has(entry) {
+    has_a_slot(slots[..slots.size - 1], entry)
   }
 }
 
-fn lines_of(entries: [Entry]) -> List<Line> {
+fn slots_of(entries: [Entry]) -> List<Slot> {
   proved require entries.strictly_sorted(book.by_ball_latest_first)
 
-  claim result.flat_map(line => line.entries) == entries
+  claim result.flat_map(slot => slot.entries) == entries
   claim has_each_ball_once(result)
 
-  var lines = List<Line>()
+  var slots = List<Slot>()
   for at, entry in entries {
-    invariant lines.flat_map(line => line.entries) == entries[..at]
-    invariant has_each_ball_once(lines)
-    invariant if lines.last() is some(last) { at > 0 and last.ball() == entries[at - 1].ball }
+    invariant slots.flat_map(slot => slot.entries) == entries[..at]
+    invariant has_each_ball_once(slots)
+    invariant if slots.last() is some(last) { at > 0 and last.ball() == entries[at - 1].ball }
 
-    if lines.last()?.ball() == entry.ball {
-      lines[lines.size - 1].entries.push(entry)
+    if slots.last()?.ball() == entry.ball {
+      slots[slots.size - 1].entries.push(entry)
     } else {
-      lines.push(Line { entries: [entry] })
+      slots.push(Slot { entries: [entry] })
     }
   }
 
-  lines
+  slots
 }
 
 pub data Score { runs: Int, wickets: Int, legal_balls: Int }
@@ -104,53 +104,53 @@ fn Score.plus(self, other: Score) -> Score {
 }
 
 // A wide or a no-ball is worth one run more than was scored from it.
-pub spec fn Score.is_of(self, lines: [Line]) -> Bool {
+pub spec fn Score.is_of(self, slots: [Slot]) -> Bool {
   @runs
-      == lines.sum(line => Int(line.counted().runs))
-        + lines.count(line => line.counted().kind is not :legal)
-    and @wickets == lines.count(line => line.counted().dismissed is not none)
-    and @legal_balls == legal_count(lines)
+      == slots.sum(slot => Int(slot.counted().runs))
+        + slots.count(slot => slot.counted().kind is not :legal)
+    and @wickets == slots.count(slot => slot.counted().dismissed is not none)
+    and @legal_balls == legal_count(slots)
 }
 
-pub fn score_of(lines: [Line]) -> Score {
-  claim result.is_of(lines)
+pub fn score_of(slots: [Slot]) -> Score {
+  claim result.is_of(slots)
 
   Score {
-    runs: lines.sum(line => line.counted().total_runs()),
-    wickets: lines.count(line => line.counted().dismissed is not none),
-    legal_balls: lines.count(line => line.counted().is_legal()),
+    runs: slots.sum(slot => slot.counted().total_runs()),
+    wickets: slots.count(slot => slot.counted().dismissed is not none),
+    legal_balls: slots.count(slot => slot.counted().is_legal()),
   }
 }
 
-pub spec fn legal_count(lines: [Line]) -> Int { lines.count(line => line.counted().kind is :legal) }
+pub spec fn legal_count(slots: [Slot]) -> Int { slots.count(slot => slot.counted().kind is :legal) }
 
 pub data Over {
-  lines: List<Line>,
+  slots: List<Slot>,
   score: Score,   // From this over alone.
   so_far: Score,  // From the start of the innings to the end of this over.
 }
 
 // An over ends with its sixth legal delivery, so a wide that follows belongs to the next one.
 pub spec fn Over.is_complete(self) -> Bool {
-  legal_count(@lines) == 6 and @lines.last() is some(last) and last.counted().kind is :legal
+  legal_count(@slots) == 6 and @slots.last() is some(last) and last.counted().kind is :legal
 }
 
 pub spec fn are_overs(overs: [Over]) -> Bool {
   every at, over in overs {
     over.is_complete()
-      or (at == overs.size - 1 and over.lines.size > 0 and legal_count(over.lines) < 6)
+      or (at == overs.size - 1 and over.slots.size > 0 and legal_count(over.slots) < 6)
   }
 }
 
 // The legal balls of an unfinished last over.
 pub spec fn spare_balls_in(overs: [Over]) -> Int {
-  if overs.last() is some(last) and not last.is_complete() { legal_count(last.lines) } else { 0 }
+  if overs.last() is some(last) and not last.is_complete() { legal_count(last.slots) } else { 0 }
 }
 
 // Each over's score is that of its own balls, and its score so far adds up the overs until then.
 pub spec fn are_scored(overs: [Over]) -> Bool {
   every at, over in overs {
-    over.score.is_of(over.lines)
+    over.score.is_of(over.slots)
       and over.so_far.runs == over.score.runs + if at == 0 { 0 } else { overs[at - 1].so_far.runs }
       and over.so_far.wickets
         == over.score.wickets + if at == 0 { 0 } else { overs[at - 1].so_far.wickets }
@@ -159,44 +159,44 @@ pub spec fn are_scored(overs: [Over]) -> Bool {
 
 spec fn ends_on_total(overs: [Over]) -> Bool {
   if overs.last() is some(last) {
-    last.so_far.is_of(overs.flat_map(over => over.lines))
+    last.so_far.is_of(overs.flat_map(over => over.slots))
   } else {
     true
   }
 }
 
-fn add_over(edit overs: List<Over>, take lines: List<Line>) {
+fn add_over(edit overs: List<Over>, take slots: List<Slot>) {
   proved require ends_on_total(overs)
 
   claim ends_on_total(overs)
 
-  spec earlier = overs.flat_map(over => over.lines)
-  spec added = lines
-  score = score_of(lines)
+  spec earlier = overs.flat_map(over => over.slots)
+  spec added = slots
+  score = score_of(slots)
   so_far = if overs.last() is some(last) { last.so_far.plus(score) } else { score }
   prove so_far.is_of(earlier + added)
-  overs.push(Over { lines, score, so_far })
-  prove overs.flat_map(over => over.lines) == earlier + added
+  overs.push(Over { slots, score, so_far })
+  prove overs.flat_map(over => over.slots) == earlier + added
 }
 
-fn overs_of(lines: [Line]) -> List<Over> {
-  claim result.flat_map(over => over.lines) == lines
+fn overs_of(slots: [Slot]) -> List<Over> {
+  claim result.flat_map(over => over.slots) == slots
   claim are_overs(result) and are_scored(result)
-  claim if result.last() is some(last) { last.so_far.is_of(lines) }
-  claim result.count(over => over.is_complete()) == legal_count(lines) / 6
-  claim spare_balls_in(result) == legal_count(lines) % 6
+  claim if result.last() is some(last) { last.so_far.is_of(slots) }
+  claim result.count(over => over.is_complete()) == legal_count(slots) / 6
+  claim spare_balls_in(result) == legal_count(slots) % 6
 
-  var overs = List<Over>(), current = List<Line>(), legal_balls = 0
-  for at, line in lines {
-    invariant overs.flat_map(over => over.lines) + current == lines[..at]
+  var overs = List<Over>(), current = List<Slot>(), legal_balls = 0
+  for at, slot in slots {
+    invariant overs.flat_map(over => over.slots) + current == slots[..at]
     invariant every over in overs { over.is_complete() }
     invariant legal_balls == legal_count(current) and legal_balls < 6
     invariant are_scored(overs)
     invariant ends_on_total(overs)
-    invariant legal_count(lines[..at]) == 6 * overs.size + legal_balls
+    invariant legal_count(slots[..at]) == 6 * overs.size + legal_balls
 
-    current.push(line)
-    if line.counted().is_legal() { legal_balls += 1 }
+    current.push(slot)
+    if slot.counted().is_legal() { legal_balls += 1 }
     if legal_balls == balls_per_over {
       add_over(edit overs, replace(edit current, []))
       legal_balls = 0
@@ -208,7 +208,7 @@ fn overs_of(lines: [Line]) -> List<Over> {
 }
 
 pub data Scorecard {
-  lines: List<Line>,
+  slots: List<Slot>,
   overs: List<Over>,
   total: Score,
   missing: Missing,
@@ -216,10 +216,10 @@ pub data Scorecard {
 }
 
 pub fn Scorecard.of(log: Book) -> Scorecard {
-  claim result.lines.flat_map(line => line.entries) == log.standing()
-  claim has_each_ball_once(result.lines)
-  claim result.overs.flat_map(over => over.lines) == result.lines and are_overs(result.overs)
-  claim result.total.is_of(result.lines) and are_scored(result.overs)
+  claim result.slots.flat_map(slot => slot.entries) == log.standing()
+  claim has_each_ball_once(result.slots)
+  claim result.overs.flat_map(over => over.slots) == result.slots and are_overs(result.overs)
+  claim result.total.is_of(result.slots) and are_scored(result.overs)
 
   // The total agrees with the rows above it.
   claim if result.overs.last() is some(last) { last.so_far == result.total }
@@ -230,11 +230,11 @@ pub fn Scorecard.of(log: Book) -> Scorecard {
   claim every stray: Stray { result.strays.has(stray) == strays.is_stray(log, stray) }
   claim result.strays.strictly_sorted(strays.by_ball_earliest_first)
 
-  lines = lines_of(log.standing())
+  slots = slots_of(log.standing())
   Scorecard {
-    lines,
-    overs: overs_of(lines),
-    total: score_of(lines),
+    slots,
+    overs: overs_of(slots),
+    total: score_of(slots),
     missing: missing.find(log),
     strays: strays.find(log),
   }

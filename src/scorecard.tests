@@ -11,7 +11,7 @@ fn innings(words: Str) -> List<Record> {
 }
 
 fn Scorecard.marks(self) -> List<Text> {
-  @overs.map(over => over.lines.map(line => line.counted().notation()).join(" "))
+  @overs.map(over => over.slots.map(slot => slot.counted().notation()).join(" "))
 }
 
 test "an empty book has no overs" {
@@ -42,22 +42,22 @@ test "correcting a legal ball to a wide moves the end of the over" {
 test "a ball that both scorers record counts once" {
   card = card_of([entered(b(1), 1, "4+out:Root"), entered(a(1), 1, "4+out:Root")])
   expect card.total == Score { runs: 4, wickets: 1, legal_balls: 1 }
-  expect not card.lines[0].is_disputed()
+  expect not card.slots[0].is_disputed()
 }
 
 test "a disputed ball counts as A has it until one entry is undone" {
   records = [entered(b(1), 1, each("6", "nb+4", "4+out:Root")), entered(a(1), 1, "4")]
-  expect card_of(records).lines[0].is_disputed()
+  expect card_of(records).slots[0].is_disputed()
   expect card_of(records).marks() == ["4"]
 
   settled = card_of(records + [undid(a(2), 1, a(1))])
-  expect settled.lines.map(line => line.entries.map(entry => entry.id)) == [[b(1)]]
+  expect settled.slots.map(slot => slot.entries.map(entry => entry.id)) == [[b(1)]]
 }
 
 test "different replacements for one record are a dispute over one ball" {
   card =
     card_of([entered(a(1), 1, "4"), replaced(a(2), 1, a(1), "2"), replaced(b(1), 1, a(1), "3")])
-  expect card.lines[0].is_disputed()
+  expect card.slots[0].is_disputed()
   expect card.total == Score { runs: 2, wickets: 0, legal_balls: 1 }
 }
 
@@ -113,6 +113,6 @@ test "the card agrees with a paper book in which undone entries are crossed out"
 
   card = card_of(records)
   expect card.total == total
-  expect card.lines.filter(line => line.is_disputed()).map(line => Int(line.ball())) == disputed
+  expect card.slots.filter(slot => slot.is_disputed()).map(slot => Int(slot.ball())) == disputed
   expect card_of(records.reversed() + records) == card
 }

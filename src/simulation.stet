@@ -255,8 +255,8 @@ fn Simulation.finish(edit self) -> Outcome {
 
 // The scorers sit down with the umpires, and each replaces their own entries that are still wrong.
 fn Simulation.go_through(edit self, card: Scorecard) {
-  for line in card.lines {
-    for entry in line.entries {
+  for slot in card.slots {
+    for entry in slot.entries {
       if entry.delivery == @actual(entry.ball) { continue }
       @jobs[Int(entry.id.scorer)].push(:correct(entry.id, entry.ball, due: 0))
     }

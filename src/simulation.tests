@@ -23,7 +23,7 @@ test "every node ends with the true score, whatever goes wrong" (
   setup = Setup { seed, nodes, conditions: Conditions { loss, repeat, max_delay } }
   card = run(Plan { overs, mistakes, crashes, dropouts, slips }, setup).final_card
   expect card.total.legal_balls == Int(overs) * 6 and card.overs.size == overs
-  expect not card.lines.any(line => line.is_disputed())
+  expect not card.slots.any(slot => slot.is_disputed())
 }
 
 test "careful scorers need no corrections, even if their devices crash" {
@@ -43,7 +43,7 @@ test "a long bad match has all the cases that the rules are for" {
   expect counts.lost > 0 and counts.repeated > 0 and counts.crashes > 0 and counts.early_undos > 0
   expect outcome.log.records.count((_, record) => record.target() is not none)
     > outcome.log.undone.size
-  expect Scorecard.of(outcome.log).lines.any(line => line.is_disputed())
+  expect Scorecard.of(outcome.log).slots.any(slot => slot.is_disputed())
 }
 
 test "scorers who only lose count mend it by moves alone, even if their devices crash" {
