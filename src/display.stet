@@ -38,9 +38,7 @@ fn ids_text(scorer: Scorer, numbers: Span) -> Text {
 }
 
 fn hint_text(found: Stretch) -> Text {
-  by_a = Span { first: found.first, last: found.last }
-  by_b = Span { first: found.first + found.offset, last: found.last + found.offset }
-  "Out of step: A's balls {by_a} match B's {by_b}"
+  "Out of step: A's balls {found.by_a} match B's {found.by_b}"
 }
 
 fn stray_text(stray: Stray) -> Text {
@@ -111,7 +109,7 @@ fn folded_text(run: Run) -> Text {
   claim result.contains(version_text(run, :a)) and result.contains(version_text(run, :b))
 
   sides = "{version_text(run, :a)}, {version_text(run, :b)}"
-  "Balls {run.first()}-{run.last()} are disputed: {sides} (counting A)"
+  "Balls {run.balls()} are disputed: {sides} (counting A)"
 }
 
 fn version_text(run: Run, scorer: Scorer) -> Text {

@@ -2,6 +2,7 @@
 import ./book { Ball, Entry, Scorer }
 import ./cricket { Delivery }
 import ./scorecard { Slot }
+import ./spans { Span }
 
 const min_folded = 3
 
@@ -12,6 +13,7 @@ pub type Run { pub readonly slots: List<Slot> } where slots.size > 0
 
 pub fn Run.first(self) -> Ball { @slots[0].ball() }
 pub fn Run.last(self) -> Ball { @slots[@slots.size - 1].ball() }
+pub fn Run.balls(self) -> Span { Span { first: @first(), last: @last() } }
 
 pub fn Run.is_folded(self) -> Bool {
   claim result == (@last() - @first() + 1 >= 3)

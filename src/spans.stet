@@ -3,6 +3,8 @@
 // Some consecutive numbers.
 pub data Span { first: Int, last: Int }
 
+pub fn Span.just(number: Int) -> Span { Span { first: number, last: number } }
+
 pub Span is Shown {
   fn text(self) -> Text {
     if @first == @last { "{@first}" } else { "{@first}-{@last}" }
@@ -15,7 +17,7 @@ pub fn spans_of(numbers: [Int]) -> List<Span> {
     if edit spans.last() is some(span) and span.last == number - 1 {
       span.last = number
     } else {
-      spans.push(Span { first: number, last: number })
+      spans.push(Span.just(number))
     }
   }
 

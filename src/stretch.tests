@@ -7,7 +7,7 @@ fn hint_for(records: [Record]) -> Stretch? { out_of_step(Scorecard.of(book_of(re
 // A's first and last balls, and B's first.
 fn hint(by_a: Str, by_b: Str) -> (Int, Int, Int)? {
   found = try hint_for(sheet(:a, by_a) + sheet(:b, by_b))
-  (found.first, found.last, found.first + found.offset)
+  (found.by_a.first, found.by_a.last, found.by_b.first)
 }
 
 test "a stretch needs four disputes of its own" {
@@ -37,7 +37,7 @@ test "a stretch is of each scorer's latest entries, where they now sit" {
 
   agreed = sheet(:a, "1 2 3 4 5") + sheet(:b, "1 2 3 4 5")
   expect hint_for(agreed + [moved(b(6), agreed, 1, 5, 2)])
-    == Stretch { first: 1, last: 5, offset: 1, disputes: 4 }
+    == Stretch { by_a: Span { first: 1, last: 5 }, by_b: Span { first: 2, last: 6 }, disputes: 4 }
 }
 
 type Runs = Int where 0 <= it <= 2
@@ -70,7 +70,11 @@ fn slow_hint(by_a: Page, by_b: Page) -> Stretch? {
       }
 
       if disputes > (best?.disputes else 3) {
-        best = Stretch { first, last: first + size - 1, offset: b_first - first, disputes }
+        best = Stretch {
+          by_a: Span { first, last: first + size - 1 },
+          by_b: Span { first: b_first, last: b_first + size - 1 },
+          disputes,
+        }
       }
     }
   }
