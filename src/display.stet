@@ -1,9 +1,8 @@
-// What a node shows: its scorecard, and the log behind it.
+// Puts a scorecard into words.
 import unicode
-import ./book { Book, Entry, Id, Record, Scorer, Shift }
+import ./book { Book, Entry, Id, Scorer }
 import ./folding { Run }
 import ./missing { Missing }
-import ./node { Message }
 import ./scorecard { Over, Score, Scorecard, Slot }
 import ./spans { Span, gaps_in, spans_of }
 import ./strays { Stray }
@@ -169,45 +168,4 @@ fn balls_text(spans: [Span]) -> Text {
   noun = if spans is [only] and only.first == only.last { "ball" } else { "balls" }
   numbers = spans.map(span => "{span}").join(", ")
   "{noun} {numbers}"
-}
-
-pub fn record_text(record: Record) -> Text {
-  what = match record.action {
-    :enter(delivery) => delivery.notation()
-    :undo(target) => "undo {target}"
-    :replace(target, delivery) => "replace {target} with {delivery.notation()}"
-    :move(move) => move_text(move.shift)
-  }
-
-  "{record.id} ball {record.ball}: {what}"
-}
-
-fn move_text(shift: Shift) -> Text {
-  from = Span { first: shift.first, last: shift.last }
-  to = Span { first: shift.to, last: shift.destination(shift.last) }
-  "move {from} to {to}"
-}
-
-pub fn message_text(message: Message) -> Text {
-  match message {
-    :records(records) => records.map(record => "{record.id}").join(" ")
-    :summary(numbers) => "summary A{numbers.a} B{numbers.b}"
-  }
-}
-
-// Lists every record, undone or not, by the ball that it was written for and then by identity.
-pub fn log_rows(log: Book) -> List<Text> {
-  records =
-    log.records.values().sorted_by(record => (record.ball, Int(record.id.scorer), record.id.number))
-  records.map(record => {
-    var row = record_text(record)
-    ball = log.ball_of(record)
-    if ball != record.ball { row.add(" (now ball {ball})") }
-    if log.undone.has(record.id) { row.add(" (undone)") }
-    if log.awaits_target_of(record) and record.target() is some(target) {
-      row.add(" ({target} hasn't arrived)")
-    }
-
-    row
-  })
 }

@@ -3,7 +3,7 @@
 import random
 import ./book { Ball, Book, Id, Record, Scorer, Shift }
 import ./cricket { Delivery }
-import ./display
+import ./log_text
 import ./network { Address, Conditions, Network, Packet, name_of }
 import ./node { Event, Message, Node, Output, undoing }
 
@@ -347,7 +347,7 @@ fn Ground.deliver(edit self, take packet: Packet) {
 
   Packet { from, to, message } = take packet
   if not @is_connected(to) or not @is_up(to) { return }
-  @trace(to, () => "gets {display.message_text(message)} from {name_of(from)}")
+  @trace(to, () => "gets {message_text(message)} from {name_of(from)}")
   _ = @carry_out(to, :receive(message), sender: from) catch _ { panic("a node refused a message") }
 }
 
@@ -406,7 +406,10 @@ fn Ground.carry_out(edit self, address: Address, event: Event, sender: Address?)
   device.disk.extend(saved)
   if is_crashing { device.node = none }
 
-  for record in saved { @trace(address, () => "saves {display.record_text(record)}") }
+  for record in saved {
+    @trace(address, () => "saves {log_text.record_text(record)}")
+  }
+
   for packet in packets.first_items(finished - saved.size) { @send(packet) }
   if is_crashing { @note_crash(address) }
   saved
@@ -450,11 +453,18 @@ fn Ground.send(edit self, packet: Packet) {
 
   @trace(packet.from, () => {
     note = if fate is :sent { "" } else { " ({fate.name})" }
-    "sends {display.message_text(packet.message)} to {name_of(packet.to)}{note}"
+    "sends {message_text(packet.message)} to {name_of(packet.to)}{note}"
   })
 }
 
 // The event is a closure, so that an untraced run doesn't pay for its text.
 fn Ground.trace(self, address: Address, event: fn() -> Text) {
   if @is_traced { Console.print("[{@now()}] {name_of(address)} {event()}") }
+}
+
+fn message_text(message: Message) -> Text {
+  match message {
+    :records(records) => records.map(record => "{record.id}").join(" ")
+    :summary(numbers) => "summary A{numbers.a} B{numbers.b}"
+  }
 }

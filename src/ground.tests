@@ -1,3 +1,4 @@
+import ./display
 import ./missing { Missing }
 import ./samples { a, b, delivery }
 import ./scorecard { Scorecard }

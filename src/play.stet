@@ -2,6 +2,7 @@
 import ./book { Id }
 import ./display
 import ./ground { Down, Ground, Setup, Violation }
+import ./log_text
 import ./network { Address, name_of }
 import ./node { Refusal }
 import ./scorecard { Scorecard }
@@ -43,14 +44,14 @@ fn perform(edit at: Ground, command: Command) {
     :restart(who) => at.restart(who)
     :show(who) =>
       print_section("Card on {name_of(who)}", display.card_rows(Scorecard.of(at.book(who))))
-    :log(who) => print_section("Log on {name_of(who)}", display.log_rows(at.book(who)))
+    :log(who) => print_section("Log on {name_of(who)}", log_text.rows(at.book(who)))
     :wait(ticks) => for _ in 0..ticks { at.tick() }
     :settle => at.settle()
   }
 }
 
 fn print_record(at: Ground, who: Address, id: Id) {
-  Console.print(display.record_text(at.book(who).records[id]))
+  Console.print(log_text.record_text(at.book(who).records[id]))
 }
 
 fn print_section(title: Str, rows: [Text]) {
