@@ -1,4 +1,4 @@
-import ./samples { a, b, book_of, delivery, entered }
+import ./samples { a, b, book_of, card_of, delivery, entered }
 
 test "nodes that have only fallen behind still agree with each record's author" {
   on_a = book_of([entered(a(1), 1, "4"), entered(a(2), 2, "0")])
@@ -44,7 +44,7 @@ test "a node that shows a different card is reported" {
 }
 
 test "a card with a wrong, missing or extra ball isn't what was bowled" {
-  card = Scorecard.of(book_of([entered(a(1), 1, "4"), entered(b(1), 2, "wd")]))
+  card = card_of([entered(a(1), 1, "4"), entered(b(1), 2, "wd")])
   expect check_card_is(card, [delivery("4"), delivery("wd")]) succeeds
 
   bowled = each("4 nb", "wd 4", "4", "4 wd 0").words().map(delivery)
@@ -55,14 +55,14 @@ test "a card with a wrong, missing or extra ball isn't what was bowled" {
 
 test "a card isn't what was bowled while a wrong entry stands, even one that doesn't count" {
   wrong = each(entered(b(1), 1, "6"), entered(a(1), 1, "6"))
-  card = Scorecard.of(book_of([entered(a(2), 1, "4"), wrong]))
+  card = card_of([entered(a(2), 1, "4"), wrong])
   expect check_card_is(card, [delivery("4")]) fails Violation {
     message: "the corrected card isn't what was bowled",
   }
 }
 
 test "a card isn't what was bowled if its deliveries are on the wrong balls" {
-  card = Scorecard.of(book_of([entered(a(1), 1, "4"), entered(a(2), 3, "wd")]))
+  card = card_of([entered(a(1), 1, "4"), entered(a(2), 3, "wd")])
   expect check_card_is(card, [delivery("4"), delivery("wd")]) fails Violation {
     message: "the corrected card isn't what was bowled",
   }

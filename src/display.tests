@@ -1,7 +1,7 @@
 import ./book { Record }
-import ./samples { a, b, book_of, entered, moved, replaced, undid }
+import ./samples { Word, a, b, card_of, entered, moved, replaced, sheet, undid }
 
-fn shown(records: [Record]) -> Text { card_rows(Scorecard.of(book_of(records))).join("\n") }
+fn shown(records: [Record]) -> Text { card_rows(card_of(records)).join("\n") }
 
 test "an empty card has just a total" { expect shown([]) == "Total: 0/0 in 0.0 overs" }
 
@@ -51,7 +51,7 @@ test "a dispute lists every entry, and counts A's latest or else B's latest" {
 
 test "an entry that a folded row leaves out is still shown, unless it says the same" {
   later = [entered(a(4), 1, "1"), entered(b(4), 2, "wd"), entered(a(5), 3, "6")]
-  expect shown(samples.sheet(:a, "1 2 3") + samples.sheet(:b, "0 0 0") + later).ends_with("""
+  expect shown(sheet(:a, "1 2 3") + sheet(:b, "0 0 0") + later).ends_with("""
     Total: 9/0 in 0.3 overs
     Balls 1-3 are disputed: A says 1 2 6, B says 0 wd 0 (counting A)
     Ball 2 is disputed: A2 says 2, B4 says wd, B2 says 0 (counting A2)
@@ -71,14 +71,14 @@ test "a card only waits for records that come before a later one by the same sco
 }
 
 test "a replacement is compared with its own target, and not with what that replaced" {
-  held = samples.sheet(:b, "4")
+  held = sheet(:b, "4")
   records = held + [moved(b(2), held, 1, 1, 2), replaced(a(1), 1, b(1), "6")]
   expect shown(records).ends_with("A1 is on ball 1, but replaces B1, which is on ball 2")
   expect not shown(records + [replaced(a(2), 1, a(1), "2")]).contains("replaces")
 }
 
 test "a replacement that's moved away and back is left out until both moves are undone" {
-  held = samples.sheet(:b, "4")
+  held = sheet(:b, "4")
   var records = held + [moved(b(2), held, 1, 1, 2), replaced(a(1), 1, b(1), "6")]
   records.push(moved(a(2), records, 1, 1, 5))
   records.push(moved(a(3), records, 5, 5, 1))
@@ -91,21 +91,13 @@ test "a replacement that's moved away and back is left out until both moves are 
 }
 
 test "replacements left on one ball come with A's first, and then by number" {
-  held = samples.sheet(:b, "4")
+  held = sheet(:b, "4")
   left = [b(3), a(10), a(9)].map(id => replaced(id, 1, b(1), "6"))
   expect shown(held + left + [moved(b(2), held, 1, 1, 2)]).ends_with("""
     A9 is on ball 1, but replaces B1, which is on ball 2
     A10 is on ball 1, but replaces B1, which is on ball 2
     B3 is on ball 1, but replaces B1, which is on ball 2
     """)
-}
-
-table Word | text: Str  | runs: Int | legal: Int | wickets: Int {
-  dot      | "0"        | 0         | 1          | 0
-  four     | "4"        | 4         | 1          | 0
-  wide     | "wd"       | 1         | 0          | 0
-  no_ball  | "nb+2"     | 3         | 0          | 0
-  wicket   | "out:Root" | 0         | 1          | 1
 }
 
 // What each scorer wrote for each ball, from ball 1. A record's number is its ball's.

@@ -1,8 +1,7 @@
 import ./book { Record }
-import ./samples { a, b, book_of, entered, moved, sheet, undid }
-import ./scorecard { Scorecard }
+import ./samples { a, b, card_of, entered, moved, sheet, undid }
 
-fn runs_for(records: [Record]) -> List<Run> { runs_of(Scorecard.of(book_of(records)).slots) }
+fn runs_for(records: [Record]) -> List<Run> { runs_of(card_of(records).slots) }
 
 fn spans(records: [Record]) -> Text {
   runs_for(records).map(run => "{run.first()}-{run.last()}").join(" ")

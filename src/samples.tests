@@ -1,6 +1,7 @@
-// Short ways to write records in tests.
+// Short ways to write records, books and cards in tests.
 import ./book { Ball, Book, Id, Record, Scorer, Shift }
 import ./cricket { Delivery }
+import ./scorecard { Scorecard }
 
 pub fn a(number: Int) -> Id { Id { scorer: :a, number } }
 pub fn b(number: Int) -> Id { Id { scorer: :b, number } }
@@ -41,4 +42,16 @@ pub fn book_of(records: [Record]) -> Book {
   var all = Book.new()
   for record in records { all.add(record) }
   all
+}
+
+pub fn card_of(records: [Record]) -> Scorecard { Scorecard.of(book_of(records)) }
+
+// A few deliveries for generated tests. What each adds to a score is written out by hand, so that
+// a model needn't ask the code that it checks.
+pub table Word | text: Str  | runs: Int | legal: Int | wickets: Int {
+  dot          | "0"        | 0         | 1          | 0
+  four         | "4"        | 4         | 1          | 0
+  wide         | "wd"       | 1         | 0          | 0
+  no_ball      | "nb+2"     | 3         | 0          | 0
+  wicket       | "out:Root" | 0         | 1          | 1
 }

@@ -1,14 +1,5 @@
 import ./book { Id, Record, Scorer }
-import ./samples { a, b, book_of, delivery, entered, replaced, undid }
-
-fn card_of(records: [Record]) -> Scorecard { Scorecard.of(book_of(records)) }
-
-// A's records of these deliveries, from ball 1.
-fn innings(words: Str) -> List<Record> {
-  var records = List<Record>()
-  for at, word in words.words().list() { records.push(entered(a(at + 1), u32(at + 1), word)) }
-  records
-}
+import ./samples { Word, a, b, card_of, entered, replaced, sheet, undid }
 
 fn Scorecard.marks(self) -> List<Text> {
   @overs.map(over => over.slots.map(slot => slot.counted().notation()).join(" "))
@@ -20,13 +11,13 @@ test "an empty book has no overs" {
 }
 
 test "wides and no-balls add runs, and aren't among an over's six" {
-  card = card_of(innings("1 wd 0 nb+4 out:Root 2 0 6 wd+1+out:Pope"))
+  card = card_of(sheet(:a, "1 wd 0 nb+4 out:Root 2 0 6 wd+1+out:Pope"))
   expect card.marks() == ["1 wd 0 nb+4 out:Root 2 0 6", "wd+1+out:Pope"]
   expect card.total == Score { runs: 17, wickets: 2, legal_balls: 6 }
 }
 
 test "each over has its own score, and the score so far" {
-  card = card_of(innings("1 1 1 1 1 out:Root 4 wd 4 4 4 4 out:Pope nb+2"))
+  card = card_of(sheet(:a, "1 1 1 1 1 out:Root 4 wd 4 4 4 4 out:Pope nb+2"))
   expect card.overs.map(over => (over.score.runs, over.score.wickets)) == [(5, 1), (21, 1), (3, 0)]
   expect card.overs.map(over => (over.so_far.runs, over.so_far.wickets))
     == [(5, 1), (26, 2), (29, 2)]
@@ -34,7 +25,7 @@ test "each over has its own score, and the score so far" {
 }
 
 test "correcting a legal ball to a wide moves the end of the over" {
-  records = innings("0 1 2 3 4 5 6")
+  records = sheet(:a, "0 1 2 3 4 5 6")
   expect card_of(records).marks() == ["0 1 2 3 4 5", "6"]
   expect card_of(records + [replaced(b(1), 1, a(1), "wd")]).marks() == ["wd 1 2 3 4 5 6"]
 }
@@ -64,14 +55,6 @@ test "different replacements for one record are a dispute over one ball" {
 // Few balls and few ids, so that entries collide and undos find their targets.
 type FewBalls = u32 where 1 <= it <= 9
 type FewNumbers = Int where 1 <= it <= 4
-
-table Word | text: Str  | runs: Int | legal: Int | wickets: Int {
-  dot      | "0"        | 0         | 1          | 0
-  four     | "4"        | 4         | 1          | 0
-  wide     | "wd"       | 1         | 0          | 0
-  no_ball  | "nb+2"     | 3         | 0          | 0
-  wicket   | "out:Root" | 0         | 1          | 1
-}
 
 data Written { scorer: Scorer, ball: FewBalls, word: Word?, undoes: (Scorer, FewNumbers)? }
 

@@ -1,8 +1,7 @@
 import ./book { Id, Record, Scorer }
-import ./samples { a, b, book_of, entered, moved, sheet }
-import ./scorecard { Scorecard }
+import ./samples { a, b, card_of, entered, moved, sheet }
 
-fn hint_for(records: [Record]) -> Stretch? { out_of_step(Scorecard.of(book_of(records)).slots) }
+fn hint_for(records: [Record]) -> Stretch? { out_of_step(card_of(records).slots) }
 
 // A's first and last balls, and B's first.
 fn hint(by_a: Str, by_b: Str) -> (Int, Int, Int)? {
