@@ -2,14 +2,7 @@
 # Moves at full size. Each run takes a few seconds at most, and would take many minutes if a move
 # went through its range ball by ball, or if each undo looked through the log for moves.
 set -eu
-
-run_in_time() {
-  timeout 90 "$PROGRAM" "$@" > out || { echo "$* ended with $?, where 124 is a timeout"; exit 1; }
-}
-
-expect_line() {
-  grep -qxF -- "$1" out || { echo "expected the line '$1', but the output ends: $(tail -3 out)"; exit 1; }
-}
+. "$(dirname "$0")/helpers.sh"
 
 # B misses ball 10 of 60,000, and mends it. Then both replace 30,000 of the entries that moved.
 awk 'BEGIN {
@@ -22,7 +15,7 @@ awk 'BEGIN {
 run_in_time play slip.txt --loss 40 --repeat 20 --delay 10
 expect_line "  Out of step: A's balls 11-60000 match B's 10-59999"
 expect_line 'B60000 ball 10: move 10-4294967294 to 11-4294967295'
-test "$(tail -1 out)" = '  Total: 270000/0 in 10000.0 overs'
+expect_last '  Total: 270000/0 in 10000.0 overs'
 
 # Until the slip is mended, its 59,990 disputes are one line, which isn't wrapped or cut short.
 awk 'BEGIN {

@@ -2,10 +2,7 @@
 # The card's remarks at full size. Each run takes a few seconds at most, and would take many minutes
 # if each remark looked through the log.
 set -eu
-
-play_in_time() {
-  timeout 90 "$PROGRAM" play "$1" > out || { echo "play $1 ended with $?, where 124 is a timeout"; exit 1; }
-}
+. "$(dirname "$0")/helpers.sh"
 
 # A corrects each of B's 60,000 entries before hearing that B has moved them.
 awk 'BEGIN {
@@ -14,7 +11,7 @@ awk 'BEGIN {
   for (ball = 60000; ball >= 1; ball--) print "A undoes B" ball ": 2"
   print "settle\nshow C"
 }' > strays.txt
-play_in_time strays.txt
+run_in_time play strays.txt
 awk 'BEGIN {
   for (ball = 1; ball <= 60000; ball++)
     printf "  A%d is on ball %d, but replaces B%d, which is on ball %d\n", 60001 - ball, ball, ball, ball + 1
@@ -27,7 +24,7 @@ awk -v ORS='\r' 'BEGIN {
     print "disconnect C\rA records " ball ": 1 1\rconnect C\rA records " ball + 2 ": 1"
   print "wait 1\rshow C"
 }' > gaps.txt
-play_in_time gaps.txt
+run_in_time play gaps.txt
 awk 'BEGIN {
   printf "  Still waiting for A1-A2"
   for (id = 4; id < 60000; id += 3) printf ", A%d-A%d", id, id + 1

@@ -2,21 +2,14 @@
 # Waiting for a bad network mustn't take longer as the log grows. Each play takes a few seconds, and
 # would take many minutes if each tick looked through the log.
 set -eu
-
-play_in_time() {
-  timeout 90 "$PROGRAM" play "$@" --loss 99 > out || { echo "play $* ended with $?, where 124 is a timeout"; exit 1; }
-}
-
-expect_last() {
-  test "$(tail -1 out)" = "$1" || { echo "expected '$1', but the output ends: $(tail -3 out)"; exit 1; }
-}
+. "$(dirname "$0")/helpers.sh"
 
 # A long innings, in which the nodes catch up after every ball.
 awk 'BEGIN {
   for (ball = 1; ball <= 900; ball++) print "A records " ball ": 1\nB records " ball ": 1\nsettle"
   print "show C"
 }' > innings.txt
-play_in_time innings.txt
+run_in_time play innings.txt --loss 99
 expect_last '  Total: 900/0 in 150.0 overs'
 
 # A huge log that every node holds, and then each way to be kept waiting: for nothing, for one
@@ -35,6 +28,6 @@ do
     for (round = 1; round <= 10; round++) print steps
     print "A records 60001: 0\nB records 60001: 0\nsettle\nshow C"
   }' > huge.txt
-  play_in_time huge.txt
+  run_in_time play huge.txt --loss 99
   expect_last '  Total: 60000/0 in 10000.1 overs'
 done

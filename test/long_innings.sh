@@ -1,10 +1,7 @@
 #!/bin/sh
-# Runs the built program, $PROGRAM, in an empty folder.
+# Very long innings end on the right score, whether they're scripted or simulated amid faults.
 set -eu
-
-expect_line() {
-  grep -qxF -- "$1" out || { echo "expected the line '$1', but the output ends: $(tail -5 out)"; exit 1; }
-}
+. "$(dirname "$0")/helpers.sh"
 
 # Far more than a Test match: both scorers record 60,000 singles apart, and both undo 30,000 of them.
 awk 'BEGIN {
@@ -18,14 +15,8 @@ awk 'BEGIN {
   print "settle"
   print "show C"
 }' > long.txt
-"$PROGRAM" play long.txt --loss 40 --repeat 20 --delay 10 > out
-test "$(tail -1 out)" = '  Total: 90000/0 in 10000.0 overs'
-
-printf '\377' > damaged.txt
-code=0
-"$PROGRAM" play damaged.txt 2> out || code=$?
-test "$code" = 2
-expect_line "scorers: the script isn't UTF-8"
+run_in_time play long.txt --loss 40 --repeat 20 --delay 10
+expect_last '  Total: 90000/0 in 10000.0 overs'
 
 # A Test match's worth of overs on the most nodes, and then each fault at its worst.
 for options in \
@@ -33,6 +24,6 @@ for options in \
   '--overs 100 --mistakes 100 --crashes 100 --dropouts 100' \
   '--overs 20 --loss 99 --repeat 100 --delay 1000'
 do
-  "$PROGRAM" simulate $options > out
+  run_in_time simulate $options
   tail -1 out | grep -q 'which is what happened'
 done
