@@ -1,7 +1,11 @@
 import ./display
 import ./missing { Missing }
+import ./paper { Paper, is_crossed_out, paper_ball, paper_entries, play_beside_paper }
 import ./samples { a, b, delivery }
 import ./scorecard { Scorecard }
+import ./steps { Bad, Step, busy_step, correcting_step, take_step }
+
+pub fn disk_of(at: Ground, address: Address) -> [Record] { at.devices[address].disk }
 
 fn Ground.ids(self, address: Address) -> List<Text> {
   @book(address).records.keys().map(id => "{id}").sorted()
@@ -89,51 +93,6 @@ test "settling gives up on nodes that haven't caught up in time, and names two o
   expect ground.settle() succeeds  // The reply to C's summary was on its way.
 }
 
-type Anyone = Int where 0 <= it < 3
-type Writer = Int where 0 <= it < 2
-type Few = u32 where 1 <= it <= 3
-type Dozen = u32 where 1 <= it <= 12
-type Bad = Int where 0 <= it <= 70
-
-type Step =
-  | record(Writer, ball: Few, runs: Few)
-  | both_record(ball: Few, runs: Few)
-  | undo(Writer, Scorer, number: Dozen, runs: Few?)
-  | both_undo(Scorer, number: Few)
-  | move(Writer, first: Few, size: Few, to: Few)
-  | connect(Anyone, Bool)
-  | crash(Anyone)
-  | crash_during_save(Anyone)
-  | restart(Anyone)
-  | wait(ticks: Few)
-
-// Takes a step, and returns the identities of the records that were accepted.
-fn Ground.take_step(edit self, step: Step) -> List<Id> {
-  match step {
-    :record(who, ball, runs) => return [@record(who, ball, Delivery { runs })] catch _ { [] }
-    :undo(who, scorer, number, runs) => {
-      replacement = runs.map(scored => Delivery { runs: scored })
-      return [@undo(who, Id { scorer, number }, replacement)] catch _ { [] }
-    }
-    :move(who, first, size, to) => if to != first {
-      return [@move(who, Shift { first, last: first + size - 1, to })] catch _ { [] }
-    }
-    :both_record(ball, runs) => {
-      return @take_step(:record(0, ball, runs)) + @take_step(:record(1, ball, runs))
-    }
-    :both_undo(scorer, number) => {
-      return @take_step(:undo(0, scorer, number, none)) + @take_step(:undo(1, scorer, number, none))
-    }
-    :connect(who, is_connected) => @set_connected(who, is_connected)
-    :crash(who) => @crash(who)
-    :crash_during_save(who) => @crash_during_save(who)
-    :restart(who) => @restart(who)
-    :wait(ticks) => for _ in 0..ticks { @tick() }
-  }
-
-  []
-}
-
 test "whatever fails, no accepted record is lost or changed, and all nodes end with one card" (
   seed: u64,
   loss: Bad,
@@ -143,7 +102,7 @@ test "whatever fails, no accepted record is lost or changed, and all nodes end w
   var ground = Ground.new(Setup { seed, conditions: Conditions { loss, repeat, max_delay: 6 } })
   var accepted = List<Id>(), ever_seen = Map<Id, Record>()
   for step in steps {
-    accepted += ground.take_step(step)
+    accepted += take_step(edit ground, step)
     for device in ground.devices {
       some(running) = device.node else continue
       expect running.book.records == Map.of(device.disk, record => (record.id, record))
@@ -174,7 +133,7 @@ test "settling stops at the first tick at which the nodes agree" (
   steps: List<Step>,
 ) {
   var ground = Ground.new(Setup { seed, conditions: Conditions { loss, max_delay: 6 } })
-  for step in steps { _ = ground.take_step(step) }
+  for step in steps { _ = take_step(edit ground, step) }
 
   var watched = copy ground
   ground.settle()
@@ -190,112 +149,6 @@ test "settling stops when the node that's behind crashes, even if it has saved n
   expect ground.now() == 1 and not ground.is_up(1)
 }
 
-// A record as a scorer would write it on paper. A move lists each entry and its new ball.
-data Note { ball: Int, runs: Int? = none, undoes: Id? = none, took: List<(Id, Int)> = [] }
-
-type Paper = Map<Id, Note>
-
-fn is_crossed_out(paper: Paper, id: Id) -> Bool { paper.any((_, note) => note.undoes == id) }
-
-// Replays the moves that aren't crossed out, in the order that they were made.
-fn paper_ball(paper: Paper, id: Id) -> Int {
-  var ball = paper[id].ball
-  for move in paper.keys().sorted_by(key => key.number) {
-    for (taken, to) in paper[move].took {
-      if taken == id and not is_crossed_out(paper, move) { ball = to }
-    }
-  }
-
-  ball
-}
-
-fn paper_entries(paper: Paper) -> List<(Id, Int, Int)> {
-  paper.filter_map((id, note) => {
-    runs = try note.runs
-    if is_crossed_out(paper, id) { none } else { (id, paper_ball(paper, id), runs) }
-  })
-}
-
-// The notes for the records that are on a device's disk.
-fn Ground.paper_on(self, address: Address, all: Paper) -> Paper {
-  Map.of(@devices[address].disk, record => (record.id, all[record.id]))
-}
-
-// Returns what a step should write, or none if it's refused.
-fn note_for(paper: Paper, step: Step) -> Note? {
-  match step {
-    :record(_, ball, runs) => Note { ball, runs: Int(runs) }
-    :undo(_, scorer, number, runs) => {
-      target = Id { scorer, number }
-      note = try paper.get(target)
-      if note.runs is none and (note.took.is_empty() or runs is not none) { return none }
-      Note {
-        ball: paper_ball(paper, target),
-        runs: runs.map(scored => Int(scored)),
-        undoes: target,
-      }
-    }
-    :move(who, first, size, to) => {
-      took = paper_entries(paper)
-        .filter(((id, ball, _)) => Int(id.scorer) == who and first <= ball < first + size)
-        .map(((id, ball, _)) => (id, ball + to - first))
-      if took.is_empty() or to == first { none } else { Note { ball: first, took } }
-    }
-    else => none
-  }
-}
-
-// Most of the steps are moves and undos, which generated lists would seldom pile on one entry.
-fn busy_step(edit rng: random.Rng) -> Step {
-  (who, anyone) = (rng.below(2), rng.below(3))
-  [one, two, three] = List.filled_by(3, _ => u32(rng.between(1, 3))) else panic("three numbers")
-  target = (Scorer.all[rng.below(2)], u32(rng.between(1, 12)))
-  match rng.below(20) {
-    0..=2 => :record(who, one, two)
-    3..=8 => :move(who, one, two, three)
-    9..=11 => :undo(who, target.0, target.1, none)
-    12 => :undo(who, target.0, target.1, one)
-    13 => :connect(anyone, one > 1)
-    14 => :crash_during_save(anyone)
-    15 | 16 => :restart(anyone)
-    else => :wait(one)
-  }
-}
-
-// After each step, `check` gets each running node's book, and a paper book of the same records.
-fn play_beside_paper(
-  seed: u64,
-  loss: Bad,
-  repeat: Bad,
-  next_step: fn(edit random.Rng) -> Step,
-  check: fn(Book, Paper),
-) {
-  var ground = Ground.new(Setup { seed, conditions: Conditions { loss, repeat, max_delay: 6 } })
-  var rng = random.new(seed), all = Map<Id, Note>()
-  for _ in 0..60 {
-    step = next_step(edit rng)
-    if step is :record(who, _, _) | :undo(who, _, _, _) | :move(who, _, _, _) {
-      note = note_for(ground.paper_on(who, all), step)
-      (was_up, saved) = (ground.is_up(who), ground.devices[who].disk.size)
-      accepted = ground.take_step(step)
-      if ground.is_up(who) or not was_up {
-        expect accepted.is_empty() == (note is none or not was_up)
-      }
-
-      for record in ground.devices[who].disk[saved..] {
-        all[record.id] = note else panic("a step that should be refused was saved")
-        expect record.ball == all[record.id].ball
-      }
-    } else {
-      _ = ground.take_step(step)
-    }
-
-    for address in 0..3 {
-      if ground.is_up(address) { check(ground.book(address), ground.paper_on(address, all)) }
-    }
-  }
-}
-
 test "whatever fails, each node has each entry where a paper book of its records would" (
   seed: u64,
   loss: Bad,
@@ -306,12 +159,6 @@ test "whatever fails, each node has each entry where a paper book of its records
     expected = paper_entries(paper)
     expect shown.size == expected.size and Set.of(shown) == Set.of(expected)
   })
-}
-
-// Has more replacements, so that several are left behind at once.
-fn correcting_step(edit rng: random.Rng) -> Step {
-  if rng.below(3) > 0 { return busy_step(edit rng) }
-  :undo(rng.below(2), Scorer.all[rng.below(2)], u32(rng.between(1, 6)), 1)
 }
 
 fn paper_strays(paper: Paper) -> List<Text> {
