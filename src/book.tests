@@ -1,5 +1,7 @@
 import random
+import ./paper { paper_entries, play_beside_paper }
 import ./samples { a, b, book_of, entered, moved, replaced, undid }
+import ./steps { Bad, busy_step }
 
 fn standing_ids(records: [Record]) -> List<Id> {
   book_of(records).standing().map(entry => entry.id)
@@ -101,4 +103,16 @@ test "a move doesn't bring back an entry that was undone elsewhere, or take its 
   held = three_by_b()
   expect places(held + [replaced(a(1), 2, b(2), "6"), moved(b(4), held, 2, 3, 3)])
     == "B1@1 A1@2 B3@4"
+}
+
+test "whatever fails, each node has each entry where a paper book of its records would" (
+  seed: u64,
+  loss: Bad,
+  repeat: Bad,
+) {
+  play_beside_paper(seed, loss, repeat, busy_step, (held, paper) => {
+    shown = held.standing().map(entry => { (entry.id, Int(entry.ball), Int(entry.delivery.runs)) })
+    expected = paper_entries(paper)
+    expect shown.size == expected.size and Set.of(shown) == Set.of(expected)
+  })
 }

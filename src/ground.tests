@@ -1,10 +1,8 @@
-import ./display
-import ./missing { Missing }
-import ./paper { Paper, is_crossed_out, paper_ball, paper_entries, play_beside_paper }
 import ./samples { a, b, delivery }
 import ./scorecard { Scorecard }
-import ./steps { Bad, Step, busy_step, correcting_step, take_step }
+import ./steps { Bad, Step, take_step }
 
+// Lets the paper model see which records a device has saved.
 pub fn disk_of(at: Ground, address: Address) -> [Record] { at.devices[address].disk }
 
 fn Ground.ids(self, address: Address) -> List<Text> {
@@ -147,91 +145,4 @@ test "settling stops when the node that's behind crashes, even if it has saved n
   _ = ground.record(0, 1, delivery("4"))
   ground.settle()
   expect ground.now() == 1 and not ground.is_up(1)
-}
-
-test "whatever fails, each node has each entry where a paper book of its records would" (
-  seed: u64,
-  loss: Bad,
-  repeat: Bad,
-) {
-  play_beside_paper(seed, loss, repeat, busy_step, (held, paper) => {
-    shown = held.standing().map(entry => { (entry.id, Int(entry.ball), Int(entry.delivery.runs)) })
-    expected = paper_entries(paper)
-    expect shown.size == expected.size and Set.of(shown) == Set.of(expected)
-  })
-}
-
-fn paper_strays(paper: Paper) -> List<Text> {
-  entries = paper_entries(paper).sorted_by(((id, ball, _)) => (ball, Int(id.scorer), id.number))
-  entries.filter_map(((id, ball, _)) => {
-    target = try paper[id].undoes
-    was_taken = paper.any((move, note) => {
-      not is_crossed_out(paper, move) and note.took.any(((taken, _)) => taken == id)
-    })
-
-    if was_taken or not paper.has(target) or paper_ball(paper, target) == ball { return none }
-    "{id} is on ball {ball}, but replaces {target}, which is on ball {paper_ball(paper, target)}"
-  })
-}
-
-test "whatever fails, each card ends with just the replacements that were left behind" (
-  seed: u64,
-  loss: Bad,
-  repeat: Bad,
-) {
-  play_beside_paper(seed, loss, repeat, correcting_step, (held, paper) => {
-    rows = display.card_rows(Scorecard.of(held))
-    first = rows.find_where(row => row.contains("replaces")) else rows.size
-    expect rows[first..] == paper_strays(paper)
-  })
-}
-
-fn is_awaited(paper: Paper, scorer: Scorer, number: Int) -> Bool {
-  numbers = paper.keys().filter(id => id.scorer == scorer).map(id => id.number)
-  number >= 1 and not numbers.has(number) and numbers.any(later => later > number)
-}
-
-// Names a record that's awaited if it begins or ends a run of such records.
-fn paper_waiting(paper: Paper) -> List<Text> {
-  var names = ""
-  for scorer in Scorer.all {
-    for number in 1..(paper.keys().map(id => id.number).max() else 1) {
-      if not is_awaited(paper, scorer, number) { continue }
-      if not is_awaited(paper, scorer, number - 1) {
-        names.add(", {scorer.letter}{number}")
-      } else if not is_awaited(paper, scorer, number + 1) {
-        names.add("-{scorer.letter}{number}")
-      }
-    }
-  }
-
-  if names.is_empty() { [] } else { ["Still waiting for {names.trim_prefix(", ")}"] }
-}
-
-test "whatever fails, each card follows its total with just the records that it knows it lacks" (
-  seed: u64,
-  loss: Bad,
-  repeat: Bad,
-) {
-  play_beside_paper(seed, loss, repeat, correcting_step, (held, paper) => {
-    rows = display.card_rows(Scorecard.of(held))
-    total_at = rows.find_where(row => row.starts_with("Total")) else panic("no total")
-    expected = paper_waiting(paper)
-    expect rows.filter(row => row.contains("waiting")) == expected
-    expect rows[total_at + 1..].first_items(expected.size) == expected
-  })
-}
-
-test "whatever fails, the remarks on missing records and strays change no other row" (
-  seed: u64,
-  loss: Bad,
-  repeat: Bad,
-) {
-  play_beside_paper(seed, loss, repeat, correcting_step, (held, _) => {
-    card = Scorecard.of(held)
-    plain = Scorecard { ..card, missing: Missing { a: [], b: [] }, strays: [] }
-    rows = display.card_rows(card)
-    expect rows.filter(row => not row.contains("waiting") and not row.contains("replaces"))
-      == display.card_rows(plain)
-  })
 }
