@@ -7,6 +7,17 @@ fn with_tool(scene: fn()) {
   scenarios.run(main, autostart: false, files: [("dispute.txt", dispute.utf8_lossy())], scene)
 }
 
+// Runs one command on a new machine.
+pub fn run_tool(arguments: Str, input: Str = "") -> CommandResult {
+  var result = CommandResult {}
+  with_tool(() => { result = run_command(arguments, input: input) })
+  result
+}
+
+pub fn failure(exit_code: Int, message: Str, stdout: Str = "") -> CommandResult {
+  CommandResult { exit_code, stdout, stderr: "scorers: {message}\n" }
+}
+
 test "a dispute is shown and then corrected, however bad the network is" with scenarios {
   options = each("", "--loss 80 --repeat 50 --delay 30 --nodes 5 --seed 9")
   with_tool(() => {
@@ -95,40 +106,6 @@ test "a record is only slow to arrive if there's a delay" with scenarios {
   with_tool(() => {
     expect run_command("play", input: input).stdout.ends_with("Log on B:\n  A1 ball 1: 4\n")
     expect run_command("play --delay 1000", input: input).stdout.ends_with("Log on B:\n")
-  })
-}
-
-test "a step that a device refuses ends the script with 1" with scenarios {
-  (line, message) = each(
-    ("C records 2: 4", "only A and B can record or undo"),
-    ("A undoes A3", "A3 isn't on this device"),
-    ("A undoes A2", "A2 is an undo, which is final, so record the ball again"),
-    ("B records 1: 4", "B has crashed, and hasn't been restarted"),
-    ("show B", "B has crashed, and hasn't been restarted"),
-  )
-
-  with_tool(() => {
-    expect run_command("play", input: "A records 1: 4\nA undoes A1\ncrash B\n{line}\nshow A")
-      == CommandResult {
-        exit_code: 1,
-        stdout: "A1 ball 1: 4\nA2 ball 1: undo A1\n",
-        stderr: "scorers: line 4: {message}\n",
-      }
-  })
-}
-
-test "a bad script or option ends with 2 before anything is played" with scenarios {
-  with_tool(() => {
-    expect run_command("play --nodes 2", input: "A records 1: 4\nshow C") == CommandResult {
-      exit_code: 2,
-      stderr: "scorers: line 2: expected a node from A to B, but found 'C'\n",
-    }
-
-    expect run_command("play x")
-      == CommandResult { exit_code: 2, stderr: "scorers: \"x\": no such file or folder\n" }
-    for option in ["--loss 100", "--nodes 1", "--nodes 27", "--delay 0", "--repeat 101"] {
-      expect run_command("play dispute.txt {option}").exit_code == 2
-    }
   })
 }
 
@@ -417,43 +394,6 @@ test "a move that arrives before its entries takes them when they come" with sce
       Only B has balls 1, 3-4
       Nobody has ball 2
     """)
-}
-
-test "a move that a device refuses ends the script with 1" with scenarios {
-  (line, message) = each(
-    ("B moves 2-9 to 3", "none of this scorer's entries stands on those balls"),
-    ("C moves 1 to 3", "only A and B can move entries"),
-  )
-
-  input = "A records 1: 1 4\nB records 1: 1 4\nsettle\nA undoes B2\nsettle\n{line}\nshow B\n"
-  with_tool(() => {
-    expect run_command("play", input: input) == CommandResult {
-      exit_code: 1,
-      stdout: "A1 ball 1: 1\nA2 ball 2: 4\nB1 ball 1: 1\nB2 ball 2: 4\nA3 ball 2: undo B2\n",
-      stderr: "scorers: line 6: {message}\n",
-    }
-  })
-}
-
-test "a move can't be replaced" with scenarios {
-  with_tool(() => {
-    expect run_command("play", input: "A records 1: 4\nA moves 1 to 2\nA undoes A2: 6")
-      == CommandResult {
-        exit_code: 1,
-        stdout: "A1 ball 1: 4\nA2 ball 1: move 1 to 2\n",
-        stderr: "scorers: line 3: A2 is a move, which can be undone but not replaced\n",
-      }
-  })
-}
-
-test "a move past the last ball number is a bad script" with scenarios {
-  with_tool(() => {
-    expect run_command("play", input: "A records 1: 1 4\nA moves 1-2 to 4294967295\n")
-      == CommandResult {
-        exit_code: 2,
-        stderr: "scorers: line 2: expected a ball from 1 to 4294967295, but found '4294967296'\n",
-      }
-  })
 }
 
 test "a missed ball is pointed out, and mended by one move" with scenarios {
@@ -1086,47 +1026,4 @@ test "a script is played whether its lines end in CR, LF or both" with scenarios
       Total: 11/0 in 0.3 overs
       Only A has balls 1-3
     """)
-}
-
-test "a # inside a name is a bad script" with scenarios {
-  message = "expected a space before a comment, or a word without '#', but found 'out:Khan#2'"
-  with_tool(() => {
-    expect run_command("play", input: "A records 1: 1\nA records 2: out:Khan#2 4 6\nshow A\n")
-      == CommandResult { exit_code: 2, stderr: "scorers: line 2: {message}\n" }
-  })
-}
-
-test "a scorer who tries to undo a move's undo is told to make the move again" with scenarios {
-  input = "A records 1: 4\nA moves 1 to 2\nA undoes A2\nA undoes A3\nshow A\n"
-  with_tool(() => {
-    expect run_command("play", input: input) == CommandResult {
-      exit_code: 1,
-      stdout: "A1 ball 1: 4\nA2 ball 1: move 1 to 2\nA3 ball 1: undo A2\n",
-      stderr: "scorers: line 4: A3 is an undo, which is final, so make the move again\n",
-    }
-  })
-}
-
-test "the advice on a final undo fits what it undid, if the device has that" with scenarios {
-  (second, advice) = each(
-    ("A records 2: 1", ", so record the ball again"),
-    ("A undoes A1: 6", ", so record the ball again"),
-    ("A moves 1 to 2", ", so make the move again"),
-  )
-
-  (steps, who, undo, has_arrived) = each(
-    ("A undoes A2", "A", "A3", true),
-    ("A undoes A2\nwait 1", "B", "A3", false),
-    ("A undoes A2\nsettle", "B", "A3", true),
-    ("settle\nB undoes A2\nsettle\nrestart A", "A", "B1", true),
-  )
-
-  attempt = "{who} undoes {undo}{each("", ": 6")}"
-  input = "disconnect B\nA records 1: 4\n{second}\nconnect B\n{steps}\n{attempt}"
-  message = "{undo} is an undo, which is final{if has_arrived { advice } else { "" }}"
-  with_tool(() => {
-    run = run_command("play", input: input)
-    expect run.exit_code == 1
-    expect run.stderr == "scorers: line {input.lines().size}: {message}\n"
-  })
 }
