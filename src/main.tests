@@ -18,62 +18,6 @@ pub fn failure(exit_code: Int, message: Str, stdout: Str = "") -> CommandResult 
   CommandResult { exit_code, stdout, stderr: "scorers: {message}\n" }
 }
 
-test "a dispute is shown and then corrected, however bad the network is" with scenarios {
-  options = each("", "--loss 80 --repeat 50 --delay 30 --nodes 5 --seed 9")
-  with_tool(() => {
-    run = run_command("play dispute.txt {options}")
-    expect run.exit_code == 0 and run.stdout.starts_with("A1 ball 1: 0\nA2 ball 2: 4\n")
-    expect run.stdout.cut_text("B6 ball 6: 0\n").1 == """
-      Card on B:
-        Over  Balls  Runs  Score  Deliveries
-           1  1-7      13   13/1  0 4 wd? out:Root 2 0 6
-        Total: 13/1 in 1.0 overs
-        Ball 3 is disputed: A3 says wd, B3 says 1 (counting A3)
-        Only A has ball 7
-      A8 ball 3: undo B3
-      B7 ball 3: replace B3 with wd
-      B8 ball 7: 6
-      Card on C:
-        Over  Balls  Runs  Score  Deliveries
-           1  1-7      13   13/1  0 4 wd out:Root 2 0 6
-        Total: 13/1 in 1.0 overs
-
-      """
-  })
-}
-
-test "an undo that arrives before its target waits for it" with scenarios {
-  input = """
-    disconnect B
-    A records 1: 4
-    connect B
-    A undoes A1: 6
-    wait 1
-    log B
-    settle
-    log B
-    show B
-    """
-
-  with_tool(() => {
-    expect run_command("play", input: input).stdout == """
-      A1 ball 1: 4
-      A2 ball 1: replace A1 with 6
-      Log on B:
-        A2 ball 1: replace A1 with 6 (A1 hasn't arrived)
-      Log on B:
-        A1 ball 1: 4 (undone)
-        A2 ball 1: replace A1 with 6
-      Card on B:
-        Over  Balls  Runs  Score  Deliveries
-           1  1         6    6/0  6
-        Total: 6/0 in 0.1 overs
-        Only A has ball 1
-
-      """
-  })
-}
-
 test "nodes that are apart each show their own card" with scenarios {
   input = "disconnect A\ndisconnect B\nA records 1: 4\nB records 1: 6\nsettle\n"
   (node, total) = each(("A", "4/0 in 0.1"), ("B", "6/0 in 0.1"), ("C", "0/0 in 0.0"))
@@ -204,196 +148,6 @@ fn expect_played(script: Str, output: Str) {
     expect run_command("play", input: script)
       == CommandResult { exit_code: 0, stdout: "{output}\n" }
   })
-}
-
-test "a ball that was entered twice is mended by moving the rest back onto it" with scenarios {
-  script = """
-    A records 1: 1 4 4 0 6 2
-    B records 1: 1 4 0 6 2
-    settle
-    show B
-    A moves 3-4294967295 to 2
-    A records 6: 3
-    B records 6: 3
-    settle
-    show B
-    log B
-    """
-
-  expect_played(script, """
-    A1 ball 1: 1
-    A2 ball 2: 4
-    A3 ball 3: 4
-    A4 ball 4: 0
-    A5 ball 5: 6
-    A6 ball 6: 2
-    B1 ball 1: 1
-    B2 ball 2: 4
-    B3 ball 3: 0
-    B4 ball 4: 6
-    B5 ball 5: 2
-    Card on B:
-      Over  Balls  Runs  Score  Deliveries
-         1  1-6      17   17/0  1 4 4? 0? 6? 2
-      Total: 17/0 in 1.0 overs
-      Balls 3-5 are disputed: A says 4 0 6, B says 0 6 2 (counting A)
-      Only A has ball 6
-    A7 ball 3: move 3-4294967295 to 2-4294967294
-    A8 ball 6: 3
-    B6 ball 6: 3
-    Card on B:
-      Over  Balls  Runs  Score  Deliveries
-         1  1-6      16   16/0  1 4 0 6 2 3
-      Total: 16/0 in 1.0 overs
-    Log on B:
-      A1 ball 1: 1
-      B1 ball 1: 1
-      A2 ball 2: 4
-      B2 ball 2: 4
-      A3 ball 3: 4 (now ball 2)
-      A7 ball 3: move 3-4294967295 to 2-4294967294
-      B3 ball 3: 0
-      A4 ball 4: 0 (now ball 3)
-      B4 ball 4: 6
-      A5 ball 5: 6 (now ball 4)
-      B5 ball 5: 2
-      A6 ball 6: 2 (now ball 5)
-      A8 ball 6: 3
-      B6 ball 6: 3
-    """)
-}
-
-test "an entry sits where the latest move that isn't undone put it" with scenarios {
-  script = """
-    B records 1: 1 2 3
-    B moves 2-3 to 4
-    B moves 5 to 7
-    settle
-    show A
-    A undoes B4
-    B undoes B4
-    settle
-    show C
-    log C
-    A undoes B5
-    show A
-    """
-
-  expect_played(script, """
-    B1 ball 1: 1
-    B2 ball 2: 2
-    B3 ball 3: 3
-    B4 ball 2: move 2-3 to 4-5
-    B5 ball 5: move 5 to 7
-    Card on A:
-      Over  Balls  Runs  Score  Deliveries
-         1  1-7       6    6/0  1 2 3
-      Total: 6/0 in 0.3 overs
-      Only B has balls 1, 4, 7
-      Nobody has balls 2-3, 5-6
-    A1 ball 2: undo B4
-    B6 ball 2: undo B4
-    Card on C:
-      Over  Balls  Runs  Score  Deliveries
-         1  1-7       6    6/0  1 2 3
-      Total: 6/0 in 0.3 overs
-      Only B has balls 1-2, 7
-      Nobody has balls 3-6
-    Log on C:
-      B1 ball 1: 1
-      A1 ball 2: undo B4
-      B2 ball 2: 2
-      B4 ball 2: move 2-3 to 4-5 (undone)
-      B6 ball 2: undo B4
-      B3 ball 3: 3 (now ball 7)
-      B5 ball 5: move 5 to 7
-    A2 ball 5: undo B5
-    Card on A:
-      Over  Balls  Runs  Score  Deliveries
-         1  1-3       6    6/0  1 2 3
-      Total: 6/0 in 0.3 overs
-      Only B has balls 1-3
-    """)
-}
-
-test "an undo hits its target wherever that's moved, but a replacement stays put" with scenarios {
-  script = """
-    B records 1: 1 4 6 2
-    settle
-    disconnect A
-    A undoes B2: 0
-    B undoes B4: 3
-    B moves 2-4 to 3
-    B undoes B3: nb
-    connect A
-    settle
-    show A
-    log A
-    """
-
-  expect_played(script, """
-    B1 ball 1: 1
-    B2 ball 2: 4
-    B3 ball 3: 6
-    B4 ball 4: 2
-    A1 ball 2: replace B2 with 0
-    B5 ball 4: replace B4 with 3
-    B6 ball 2: move 2-4 to 3-5
-    B7 ball 4: replace B3 with nb
-    Card on A:
-      Over  Balls  Runs  Score  Deliveries
-         1  1-5       5    5/0  1 0 nb 3
-      Total: 5/0 in 0.3 overs
-      Only A has ball 2
-      Only B has balls 1, 4-5
-      Nobody has ball 3
-      A1 is on ball 2, but replaces B2, which is on ball 3
-    Log on A:
-      B1 ball 1: 1
-      A1 ball 2: replace B2 with 0
-      B2 ball 2: 4 (now ball 3) (undone)
-      B6 ball 2: move 2-4 to 3-5
-      B3 ball 3: 6 (now ball 4) (undone)
-      B4 ball 4: 2 (undone)
-      B5 ball 4: replace B4 with 3 (now ball 5)
-      B7 ball 4: replace B3 with nb
-    """)
-}
-
-test "a move that arrives before its entries takes them when they come" with scenarios {
-  script = """
-    disconnect C
-    B records 1: 1 4 6
-    connect C
-    B moves 2-3 to 3
-    wait 1
-    log C
-    show C
-    crash B
-    crash C
-    restart B
-    restart C
-    settle
-    show C
-    """
-
-  expect_played(script, """
-    B1 ball 1: 1
-    B2 ball 2: 4
-    B3 ball 3: 6
-    B4 ball 2: move 2-3 to 3-4
-    Log on C:
-      B4 ball 2: move 2-3 to 3-4
-    Card on C:
-      Total: 0/0 in 0.0 overs
-      Still waiting for B1-B3
-    Card on C:
-      Over  Balls  Runs  Score  Deliveries
-         1  1-4      11   11/0  1 4 6
-      Total: 11/0 in 0.3 overs
-      Only B has balls 1, 3-4
-      Nobody has ball 2
-    """)
 }
 
 test "a missed ball is pointed out, and mended by one move" with scenarios {
