@@ -1,6 +1,24 @@
-// A bad script or option ends with 2 before anything is played. src/script.tests has each message.
-import server/scenarios
+// Reading a script and its options. A bad one ends with 2 before anything is played.
+// src/script.tests has the rest of the messages.
+import server/scenarios { CommandResult }
 import /src/main { failure, run_tool }
+
+test "a script is played whether its lines end in CR, LF or both" with scenarios {
+  script = "# innings#1\rA records 1: 4# boundary\rA records 2: 6 #six\r\nA records 3: 1#\nshow A\r"
+  stdout = """
+    A1 ball 1: 4
+    A2 ball 2: 6
+    A3 ball 3: 1
+    Card on A:
+      Over  Balls  Runs  Score  Deliveries
+         1  1-3      11   11/0  4 6 1
+      Total: 11/0 in 0.3 overs
+      Only A has balls 1-3
+
+    """
+
+  expect run_tool("play", script) == CommandResult { exit_code: 0, stdout }
+}
 
 test "a node that isn't at the ground is a bad script" with scenarios {
   expect run_tool("play --nodes 2", "A records 1: 4\nshow C")
