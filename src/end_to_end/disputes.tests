@@ -161,3 +161,20 @@ test "folded runs come after the hint, and before the balls that one scorer has"
       Only A has ball 11
     """)
 }
+
+test "a folded ball keeps its own row if one scorer's entries for it differ" with scenarios {
+  expect_played("""
+    > A records 1: 1 2 3
+    > B records 1: 0 0 0
+    > A records 1: 1
+    > B records 2: wd
+    > settle
+    > show C
+    Card on C:
+      Over  Balls  Runs  Score  Deliveries
+         1  1-3       6    6/0  1? 2? 3?
+      Total: 6/0 in 0.3 overs
+      Balls 1-3 are disputed: A says 1 2 3, B says 0 wd 0 (counting A)
+      Ball 2 is disputed: A2 says 2, B4 says wd, B2 says 0 (counting A2)
+    """)
+}

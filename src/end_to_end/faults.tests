@@ -1,6 +1,7 @@
 // Lost, slow and repeated messages, disconnections and crashes.
-import server/scenarios
-import /src/main { run_tool }
+import server/scenarios { CommandResult, run_command, write_file }
+import /src/main { run_tool, with_tool }
+import ./transcripts { expect_played }
 
 test "nodes that are apart each show their own card" with scenarios {
   input = "disconnect A\ndisconnect B\nA records 1: 4\nB records 1: 6\nsettle\n"
@@ -48,4 +49,69 @@ test "a trace shows a restarted node catching up" with scenarios {
     [4] B saves A1 ball 1: 4
 
     """
+}
+
+test "a restarted scorer goes on from its disk, and catches up from a scoreboard" with scenarios {
+  expect_played("""
+    > disconnect B
+    > A records 1: 1 4
+    > B records 1: 1 6
+    > settle
+    > crash A
+    > connect B
+    > settle
+    > show B
+    Card on B:
+      Over  Balls  Runs  Score  Deliveries
+         1  1-2       5    5/0  1 4?
+      Total: 5/0 in 0.2 overs
+      Ball 2 is disputed: A2 says 4, B2 says 6 (counting A2)
+    > B undoes B2: 4
+    B3 ball 2: replace B2 with 4
+    > settle
+    > disconnect B
+    > restart A
+    > A records 3: wd
+    > settle
+    > show A
+    Card on A:
+      Over  Balls  Runs  Score  Deliveries
+         1  1-3       6    6/0  1 4 wd
+      Total: 6/0 in 0.2 overs
+      Only A has ball 3
+    """)
+}
+
+test "a scoreboard that was down for a correction catches up on a bad network" with scenarios {
+  script = """
+    A records 1: nb+4 out:Root 2
+    B records 1: nb+4 out:Pope
+    crash C
+    settle
+    B undoes B2: out:Root
+    restart C
+    settle
+    show C
+    """
+
+  stdout = """
+    A1 ball 1: nb+4
+    A2 ball 2: out:Root
+    A3 ball 3: 2
+    B1 ball 1: nb+4
+    B2 ball 2: out:Pope
+    B3 ball 2: replace B2 with out:Root
+    Card on C:
+      Over  Balls  Runs  Score  Deliveries
+         1  1-3       7    7/1  nb+4 out:Root 2
+      Total: 7/1 in 0.2 overs
+      Only A has ball 3
+
+    """
+
+  with_tool(() => {
+    write_file("innings.txt", script)
+    expect run_command("play innings.txt --nodes 5 --loss 70 --repeat 50 --delay 20 --seed 3")
+      == CommandResult { exit_code: 0, stdout }
+  })
 }

@@ -107,3 +107,27 @@ test "there's no remark on a replacement whose target a move passed over" with s
       Only A has ball 4
     """)
 }
+
+test "correcting a replacement that was left behind removes the remark" with scenarios {
+  expect_played("""
+    > B records 1: 1 6
+    > settle
+    > B moves 2 to 3
+    B3 ball 2: move 2 to 3
+    > B undoes B2: 4
+    B4 ball 3: replace B2 with 4
+    > A undoes B2: 2
+    A1 ball 2: replace B2 with 2
+    > settle
+    > A undoes A1: 4
+    A2 ball 2: replace A1 with 4
+    > settle
+    > show C
+    Card on C:
+      Over  Balls  Runs  Score  Deliveries
+         1  1-3       9    9/0  1 4 4
+      Total: 9/0 in 0.3 overs
+      Only A has ball 2
+      Only B has balls 1, 3
+    """)
+}

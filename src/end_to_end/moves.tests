@@ -156,3 +156,33 @@ test "a move that arrives before its entries takes them when they come" with sce
       Nobody has ball 2
     """)
 }
+
+test "a doubled ball's second entry counts over a correction until it's undone" with scenarios {
+  expect_played("""
+    > A records 1: 1 4 4 2
+    > B records 1: 1 4 2
+    > A moves 3-4 to 2
+    A5 ball 3: move 3-4 to 2-3
+    > settle
+    > B undoes A2: 6
+    B4 ball 2: replace A2 with 6
+    > B undoes B2: 6
+    B5 ball 2: replace B2 with 6
+    > settle
+    > show C
+    Card on C:
+      Over  Balls  Runs  Score  Deliveries
+         1  1-3       7    7/0  1 4? 2
+      Total: 7/0 in 0.3 overs
+      Ball 2 is disputed: A3 says 4, B5 says 6, B4 says 6 (counting A3)
+    > A undoes A3
+    A6 ball 2: undo A3
+    > settle
+    > show C
+    Card on C:
+      Over  Balls  Runs  Score  Deliveries
+         1  1-3       9    9/0  1 6 2
+      Total: 9/0 in 0.3 overs
+      Only B has ball 2
+    """)
+}

@@ -22,6 +22,15 @@ test "a step that a device refuses ends the script with 1" with scenarios {
   expect_refused(before, step, reason)
 }
 
+test "a scoreboard can't undo a record, even one that it holds" with scenarios {
+  before = """
+    > A records 1: 4
+    > settle
+    """
+
+  expect_refused(before, "C undoes A1", "only A and B can record or undo")
+}
+
 test "a move that a device refuses ends the script with 1" with scenarios {
   (step, reason) = each(
     ("B moves 2-9 to 3", "none of this scorer's entries stands on those balls"),

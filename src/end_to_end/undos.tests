@@ -49,3 +49,66 @@ test "an undo that arrives before its target waits for it" with scenarios {
       Only A has ball 1
     """)
 }
+
+test "a repeated undo acts once, and undoing a replacement brings nothing back" with scenarios {
+  expect_played("""
+    > A records 1: 4 1
+    > B records 1: 6 1
+    > settle
+    > disconnect B
+    > A undoes A1
+    A3 ball 1: undo A1
+    > B undoes A1
+    B3 ball 1: undo A1
+    > connect B
+    > settle
+    > show C
+    Card on C:
+      Over  Balls  Runs  Score  Deliveries
+         1  1-2       7    7/0  6 1
+      Total: 7/0 in 0.2 overs
+      Only B has ball 1
+    > B undoes B1: 2
+    B4 ball 1: replace B1 with 2
+    > B undoes B4
+    B5 ball 1: undo B4
+    > settle
+    > show C
+    Card on C:
+      Over  Balls  Runs  Score  Deliveries
+         1  2         1    1/0  1
+      Total: 1/0 in 0.1 overs
+      Nobody has ball 1
+    > log C
+    Log on C:
+      A1 ball 1: 4 (undone)
+      A3 ball 1: undo A1
+      B1 ball 1: 6 (undone)
+      B3 ball 1: undo A1
+      B4 ball 1: replace B1 with 2 (undone)
+      B5 ball 1: undo B4
+      A2 ball 2: 1
+      B2 ball 2: 1
+    """)
+}
+
+test "replacing a legal ball with a no-ball moves the end of the over" with scenarios {
+  expect_played("""
+    > A records 1: 0 1 2 3 4 6 wd 1+out:Root
+    > show A
+    Card on A:
+      Over  Balls  Runs  Score  Deliveries
+         1  1-6      16   16/0  0 1 2 3 4 6
+         2  7-8       2   18/1  wd 1+out:Root
+      Total: 18/1 in 1.1 overs
+      Only A has balls 1-8
+    > A undoes A1: nb
+    A9 ball 1: replace A1 with nb
+    > show A
+    Card on A:
+      Over  Balls  Runs  Score  Deliveries
+         1  1-8      19   19/1  nb 1 2 3 4 6 wd 1+out:Root
+      Total: 19/1 in 1.0 overs
+      Only A has balls 1-8
+    """)
+}
