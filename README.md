@@ -1,24 +1,67 @@
 # Dual scorer correction log
 
-Two cricket scorers, A and B, record and undo deliveries on devices that work while disconnected.
-This is the set of rules by which their devices, and any scoreboards (C, D and so on), reach the
-same scorecard. A command runs them on a simulated network that loses, delays and repeats messages
-while nodes crash and restart.
+Two scorers, A and B, keep the book at a cricket match, each on a device that works while it's
+disconnected. This program has the rules by which their devices, and any scoreboards, reach the same
+scorecard, and show the scorers where they disagree. It's a command that runs those rules on a
+simulated network, which loses, delays and repeats messages while devices crash and restart.
 
-    stet build                              # writes tmp/main
-    tmp/main simulate                       # a random innings, with mistakes and faults
-    tmp/main simulate --overs 50 --loss 60 --nodes 5 --seed 7
-    tmp/main simulate --slips 5             # scorers also lose count, and mend it by moves
-    tmp/main play examples/dispute.txt      # a script
-    printf 'A records 1: 4 wd\nB records 1: 6 wd\nsettle\nshow C\n' | tmp/main play
+## The words used here
+- A **node** is a scorer's device (A or B), or a scoreboard (C, D and so on), which writes nothing.
+- A **record** is one thing that a scorer writes: a delivery, an undo, a replacement or a move. It
+  never changes, and it has an identity, such as A3 for A's third record. A node's **log** is all
+  the records that it holds.
+- An **undo** takes out an earlier record, which is its **target**. A **replacement** is an undo
+  that also gives the right delivery. A **move** renumbers the balls of a scorer who has lost count.
+- An **entry** is a record that says what happened on a ball, so it's a delivery or a replacement. A
+  scorer's latest entry is the one with the highest number in its identity, wherever it was moved.
+- An entry **stands** on a node if the node holds it, and holds no undo or replacement of it. The
+  node's scorecard, or **card**, is worked out from the entries that stand.
+- A ball is **disputed** if two entries that stand for it differ, even if one scorer wrote both.
+- A **tick** is one step of simulated time. A message takes at least one tick to arrive.
 
-The last one ends with:
+## An example
+Build the program, and give `play` a script. Here the scorers disagree about the first ball, and B
+corrects it. `settle` waits for the nodes to catch up, and `show C` prints the scoreboard's card.
 
+    stet build
+    tmp/main play <<'END'
+    A records 1: 4 wd
+    B records 1: 6 wd
+    settle
+    show C
+    B undoes B1: 4
+    settle
+    show C
+    END
+
+The program prints each record as it's written, and each card that the script asks for:
+
+    A1 ball 1: 4
+    A2 ball 2: wd
+    B1 ball 1: 6
+    B2 ball 2: wd
     Card on C:
       Over  Balls  Runs  Score  Deliveries
          1  1-2       5    5/0  4? wd
       Total: 5/0 in 0.1 overs
       Ball 1 is disputed: A1 says 4, B1 says 6 (counting A1)
+    B3 ball 1: replace B1 with 4
+    Card on C:
+      Over  Balls  Runs  Score  Deliveries
+         1  1-2       5    5/0  4 wd
+      Total: 5/0 in 0.1 overs
+
+A ball that both scorers record counts once. The `?` marks the disputed ball, where A's entry counts
+until the dispute ends.
+
+`play` also reads a script from a file. `simulate` needs no script: it makes up an innings, has the
+scorers make and correct mistakes while things go wrong, and checks the result. With `--slips`, they
+also lose count, and mend that by moves.
+
+    tmp/main play examples/dispute.txt
+    tmp/main simulate
+    tmp/main simulate --overs 50 --loss 60 --nodes 5 --seed 7
+    tmp/main simulate --slips 5
 
 Both commands take `--trace`, which prints every message, save and crash, and `--help` lists the
 other options. The same seed gives the same run. The exit code is 1 if a device refuses a step of a
@@ -42,11 +85,12 @@ A delivery is up to three parts joined by `+`, in this order: `wd` or `nb`, the 
 network is perfect unless you give `--loss`, `--repeat` or `--delay`.
 
 CR, LF and CRLF each end one line, in any mix. `#` begins a comment, which may hold any further `#`.
-But if a line's first `#` is inside a word, as in `out:Khan#2`, that's a bad script. `4# boundary`,
-`4 #boundary` and `4#` all begin comments.
+But if a line's first `#` is inside a word, as in `out:Khan#2` or `4##`, that's a bad script.
+`4# boundary`, `4 #boundary` and `4#` all begin comments.
 
 ## When a scorer loses count
-Here B misses ball 3, so each later entry is one ball early:
+Missing a ball, or entering one twice, is called a slip. Here B misses ball 3, so each later entry
+is one ball early:
 
     A records 1: 1 0 4 wd 2 out:Root 0 6 1
     B records 1: 1 0 wd 2 out:Root 0 6 1
@@ -66,13 +110,18 @@ One move makes room for the missed ball, and then no dispute is left:
     B records 3: 4
 
 Move first, or the move takes the new entry too. For a ball that was entered twice, move the second
-entry and all that follow back by one, so that it lands on the first. A wrong move can be undone.
+entry and all that follow back by one, so that it lands on the first. Undo the second entry too.
+Otherwise it can count in place of a later correction.
 
-Any three or more consecutive balls are folded like that if A's latest entry for each differs from
-B's. The line gives those entries in ball order, and `log` has their identities. If one scorer's own
-entries for a folded ball differ, that ball also keeps its own line, so that none is hidden.
+A wrong move can be undone. But undoing the earlier of two moves doesn't shift back the entries that
+the later one took.
 
-"Out of step" is only a hint, and changes no total. Its limits:
+Any three or more consecutive balls are folded into one line if A's latest entry for each differs
+from B's. The line gives those entries in ball order, and `log` has their identities. If one
+scorer's own entries for a folded ball differ, that ball also keeps its own line, so that none is
+hidden.
+
+"Out of step" is only a hint, and changes no total. It has these limits:
 - It needs a run of A's consecutive balls that equals a run of B's, 1 to 6 balls earlier or later,
   with at least four of A's disputed. So it misses a count that's out by more than six, a slip in
   the last few balls, and one among deliveries that are mostly alike.
@@ -97,8 +146,11 @@ The card has this line for each standing replacement whose own target is on the 
 another ball. It leaves out one that was itself taken by a move that isn't undone, since its scorer
 put it there.
 
-Its limit: a move doesn't take an entry that's already replaced on that device. So the other
-scorer's replacement can stay behind, along with its target, without this line.
+The line has two limits:
+- A move doesn't take an entry that's already replaced on that device. So the other scorer's
+  replacement can stay behind, along with its target, without this line.
+- Correcting a replacement that was left behind removes the line, though the delivery can still
+  count twice.
 
 ## When a card lacks records
 A device that has missed some records can show a score that neither scorer ever had. If it holds a
@@ -107,12 +159,12 @@ later record by the same scorer, the card says so straight after the total:
       Total: 4/1 in 0.2 overs
       Still waiting for A2-A4, B2
 
-The line goes once they arrive. Its limit: a card that lacks only a scorer's newest records has no
-such line, so a card without it may still be behind.
+The line goes once they arrive. But a card that lacks only a scorer's newest records has no such
+line, so a card without it may still be behind.
 
 ## How it works
-- **The log** (src/book.stet) is a set of records that only grows. An undo is a record too, and an
-  entry stands if no undo names it, so neither repeats nor the order of arrival matter.
+- **The log** (src/book.stet) is a set of records that only grows. An undo is a record too, so
+  neither repeats nor the order of arrival matter.
 - **Entries are matched and ordered by ball number.** Ball 7 is the seventh one bowled, counting
   wides and no-balls, so correcting an earlier ball never renumbers it.
 - **A move** is one record that lists the entries it took and the ball where each goes. An entry
@@ -121,12 +173,18 @@ such line, so a card without it may still be behind.
 - **The card** (src/scorecard.stet) is worked out afresh from the entries that stand. If a ball's
   entries differ, the card shows them all, and counts A's until a scorer undoes the wrong one. It
   also lists the balls that only one scorer has, and earlier ones that nobody has. Disputes are
-  grouped into runs (src/folding.stet) only as the card is printed.
+  grouped into runs (src/folding.stet) only as the card is printed (src/display.stet). The remarks
+  under its total are put in order in src/remarks.stet.
 - **A node** (src/node.stet) saves a new record and then sends it to everyone. When it starts, and
   every five ticks, it tells the others how far it holds each scorer's records without a gap, and
   they reply with all that they have beyond that. That's how it catches up after any fault.
 
 ## What's proved
+In short, it's proved that nodes with the same records work out the same card, that an undo acts
+once, that each ball number counts once and is disputed if its entries differ, and that the overs
+and totals add up. On the simulated devices, no crash loses an accepted record, and two nodes catch
+up if their messages get through. `stet prove` checks all of this.
+
 The proofs cover what a node holds and the card that it works out. The words and numbers that are
 printed from those, including the text of every dispute line, are only tested.
 
@@ -195,17 +253,23 @@ save before it sends, as these do.
 The tests make each of these checks fail, by giving it bad books or too little time.
 
 ## What's only tested
-- That the simulation ticks each node and gets its messages to the right nodes, so that exchanges do
-  happen on a bad network, and all nodes end up with every record.
-- The printed text of cards and logs, that only disputed balls are listed as disputed, and the lists
-  of balls that one scorer or nobody has.
-- That folding leaves the printed overs, total and hint alone, and the order of the dispute lines.
-- Where the lines on missing records and replacements left behind are printed, and that they change
+In short, the tests alone cover reading scripts, all that's printed, the "Out of step" hint, and the
+simulated network's delivery of messages. `stet test --scripts` runs them.
+
+- The simulation ticks each node and gets its messages to the right nodes, so exchanges do happen on
+  a bad network, and all nodes end up with every record.
+- Cards and logs are printed with the right text. Only disputed balls are listed as disputed, and
+  the lists of balls that one scorer or nobody has are right.
+- Folding leaves the printed overs, total and hint alone, and the dispute lines come in order.
+- The lines on missing records and replacements left behind are printed in their places, and change
   no other line. Amid faults, each node's are compared with a simple model's.
-- The "Out of step" hint, which is compared with a search of every pair of balls.
-- That a new move isn't already undone. Amid faults, each node is compared with a simple model.
-- Reading scripts, with their line ends and comments, and options, and handing each step of a script
-  to the right device.
-- The reason and the advice that a refusal gives.
-- The network's odds, and the simulated innings and scorers.
-- That `settle` stops as soon as the nodes agree, and that its ticks don't slow as the log grows.
+- The "Out of step" hint is compared with a search of every pair of balls.
+- A new move isn't already undone. Amid faults, each node is compared with a simple model.
+- Options and scripts are read correctly, with their line ends and comments, and each step of a
+  script is handed to the right device.
+- A refusal gives the right reason and advice.
+- The network keeps to its odds, and the simulated innings and scorers behave as asked.
+- `settle` stops as soon as the nodes agree, and its ticks don't slow as the log grows.
+
+A module's tests are beside it, in a .tests file of the same name. Those that run the whole command
+are in src/end_to_end/, by subject, and the scripts in test/ run the built program on large inputs.

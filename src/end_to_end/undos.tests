@@ -3,6 +3,29 @@ import server/scenarios
 import /src/main { run_tool }
 import ./transcripts { expect_played }
 
+// This is README.md's example.
+test "a dispute ends once the wrong entry is replaced" with scenarios {
+  expect_played("""
+    > A records 1: 4 wd
+    > B records 1: 6 wd
+    > settle
+    > show C
+    Card on C:
+      Over  Balls  Runs  Score  Deliveries
+         1  1-2       5    5/0  4? wd
+      Total: 5/0 in 0.1 overs
+      Ball 1 is disputed: A1 says 4, B1 says 6 (counting A1)
+    > B undoes B1: 4
+    B3 ball 1: replace B1 with 4
+    > settle
+    > show C
+    Card on C:
+      Over  Balls  Runs  Score  Deliveries
+         1  1-2       5    5/0  4 wd
+      Total: 5/0 in 0.1 overs
+    """)
+}
+
 test "a dispute is shown and then corrected, however bad the network is" with scenarios {
   options = each("", "--loss 80 --repeat 50 --delay 30 --nodes 5 --seed 9")
   run = run_tool("play dispute.txt {options}")
